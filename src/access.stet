@@ -3,9 +3,9 @@
 
 import keys
 import sql
-import server/auth
+import server/auth { Owner }
 import server/http { Staff }
-import server/row_ids
+import server/row_ids { Id }
 import server/tables
 
 // ## Callers
@@ -34,6 +34,27 @@ Members is tables.OfMember {
 pub Members is row_ids.Table {
   Key = Int
   fn column() -> row_ids.Column { Members.whole().ids_in("id") }
+}
+
+pub type Bills {}
+
+Bills is tables.OfMember {
+  name = "bill"
+  member_column = "member_id"
+  fixed = ["original_on"]
+}
+
+// ## A member's own rows
+
+pub fn own_row(member: Owner) -> sql.Writable<Members> { Members.writable(member) }
+
+pub fn own_bills(member: Owner) -> sql.Writable<Bills> { Bills.writable(member) }
+
+// ## Staff
+
+// Staff may act for any member.
+pub fn member_for_staff(staff: Staff<Text>, id: Id<Members>) -> Owner {
+  http.owner_for(staff, "{id.value}")
 }
 
 pub fn all_members(staff: Staff<Text>) -> sql.Writable<Members, sql.Everyone> {

@@ -1,5 +1,6 @@
 // The tables. Every statement in the program is checked against them.
 import server/db
+import server/db_group
 import server/idempotency_sql
 
 pub type Migrations {}
@@ -22,6 +23,18 @@ pub Migrations is db.Schema {
           original_ends_on date not null,
           ends_on date not null,
           check (starts_on <= original_ends_on and original_ends_on <= ends_on))
+        """,
+    ),
+    db_group.create_table,
+    db.step(
+      "create_bill",
+      """
+        create table bill (
+          member_id bigint not null references member,
+          number bigint not null,
+          original_on date not null,
+          due_on date not null,
+          primary key (member_id, number))
         """,
     ),
   ]

@@ -1,16 +1,25 @@
-// Staff enroll members.
+// Staff enroll members, and look them up.
 import error
 import json { Json }
 import sql { Row }
 import time { Date }
-import server/db { Tx }
+import server/auth { Owner }
+import server/db { Page, Tx }
 import server/http { Created, Staff }
+import server/owned
 import server/row_ids { Id }
 import server/verbs { Verbs }
 import ./access { Members }
+import ./day { Day }
 import ./email { Email }
+import ./membership { Membership }
+import ./memberships
 
-pub fn add_routes(edit router: http.Router<Text>) { router.change("POST /members", enroll) }
+pub fn add_routes(edit router: http.Router<Text>) {
+  router.change("POST /members", enroll)
+  router.read("GET /members", list_members)
+  router.query("GET /members/:id", show_member)
+}
 
 const max_term_years = 10
 
@@ -24,7 +33,31 @@ data NewMember is Json { name: Name, email: Email, starts_on: TermDate, ends_on:
 
 data Profile is Json, Row { id: Id<Members>, name: Text, email: Email }
 
-fn enroll(staff: Staff<Text>, edit tx: Tx, new: NewMember) -> Created<Profile> {
+data MemberView is Json {
+  id: Id<Members>,
+  name: Text,
+  email: Email,
+  starts_on: Day,
+  original_ends_on: Day,
+  ends_on: Day,
+  billing_dates: List<Day>,
+}
+
+fn view(edit tx: Tx, member: Owner) -> MemberView {
+  profile = error.found(tx.one<Profile>("select * from {access.own_row(member)}"))
+  membership = memberships.find(edit tx, member)
+  MemberView {
+    id: profile.id,
+    name: profile.name,
+    email: profile.email,
+    starts_on: membership.term.starts_on,
+    original_ends_on: membership.term.original_ends_on,
+    ends_on: membership.term.ends_on,
+    billing_dates: membership.billing_dates(),
+  }
+}
+
+fn enroll(staff: Staff<Text>, edit tx: Tx, new: NewMember) -> Created<MemberView> {
   error.check(new.starts_on <= new.ends_on, "the term ends before it starts", code: "bad_term")
   error.check(
     new.starts_on.months_until(new.ends_on) < max_term_years * 12,
@@ -39,5 +72,15 @@ fn enroll(staff: Staff<Text>, edit tx: Tx, new: NewMember) -> Created<Profile> {
     """)
     else fail error.conflict("that address is already enrolled", code: "email_taken")
 
-  Created(profile)
+  member = access.member_for_staff(staff, profile.id)
+  memberships.create(edit tx, member, Membership(new.starts_on, new.ends_on))
+  Created(view(edit tx, member))
+}
+
+fn list_members(staff: Staff<Text>, paging: owned.Wanted<100>) -> Page<Profile> {
+  db.page<Profile>(access.all_members(staff), "id", paging.page())
+}
+
+fn show_member(staff: Staff<Text>, edit tx: Tx, id: Id<Members>) -> MemberView {
+  view(edit tx, access.member_for_staff(staff, id))
 }

@@ -1,5 +1,5 @@
 import server/scenarios { anonymous }
-import ./scenes { new_member, with_server, with_token }
+import ./scenes { new_member, staff, with_server, with_token }
 
 with scenarios
 
@@ -27,5 +27,17 @@ test "a term lasts from one day to ten years" {
     expect scenes.enroll("ann", "9999-12-01", "9999-12-31").status() == 400
     expect scenes.enroll("ann", "2027-03-01", "2027-03-01").status() == 201
     expect scenes.enroll("bo", "2027-03-01", "2037-02-28").status() == 201
+  })
+}
+
+test "staff find a member, with their term and billing dates" {
+  with_server(() => {
+    enrolled = scenes.enroll("ann", "2027-01-31", "2027-04-29")
+    expect enrolled.json_at("billing_dates") == `["2027-01-31","2027-02-28","2027-03-31"]`
+    expect enrolled.text_at("ends_on") == "2027-04-29"
+
+    id = staff().get("/members").int_at("items.0.id")
+    expect staff().get("/members/{id}").body == enrolled.body
+    expect staff().get("/members/{id + 1}").status() == 404
   })
 }

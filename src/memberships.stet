@@ -1,0 +1,41 @@
+// Loads and saves a member's rows as one `Membership`.
+import error
+import sql { Row }
+import server/auth { Owner }
+import server/db { Tx }
+import server/db_group
+import ./access
+import ./day { Day }
+import ./membership { Bill, Membership, Term }
+
+fn list_tables(edit membership: Membership, edit tables: db_group.Tables) {
+  tables.required_row("member (id)", edit membership.term)
+  tables.rows("bill (member_id, number)", edit membership.bills)
+}
+
+fn key(member: Owner) -> db_group.Key {
+  db_group.owned_tables(access.own_row(member)).with_table(access.own_bills(member)).key([])
+}
+
+// What db_group loads the rows into. Its term is always replaced.
+const epoch = Day { number: 0 }
+
+const unloaded = Membership {
+  term: Term { starts_on: epoch, original_ends_on: epoch, ends_on: epoch },
+}
+
+// Saves the membership of a member whose own row has just been added.
+pub fn create(edit tx: Tx, member: Owner, new: Membership) {
+  _ = db_group.update(edit tx, key(member), unloaded, list_tables, Membership.is_valid, stored => {
+    stored = new
+  })
+}
+
+data NumberedBill is Row { number: Int, bill: Bill }
+
+// Reads a membership without locking it.
+pub fn find(edit tx: Tx, member: Owner) -> Membership {
+  term = error.found(tx.one<Term>("select * from {access.own_row(member)}"))
+  bills = tx.all<NumberedBill>("select * from {access.own_bills(member)} order by number")
+  Membership { term, bills: Map.of(bills, row => (row.number, row.bill)) }
+}
