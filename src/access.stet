@@ -1,25 +1,50 @@
 // Who is calling, and which rows they may reach. A statement takes each table from one of these
 // functions, and the library adds the owner's condition, so a handler can't forget it.
 
+import error
 import keys
-import sql
+import smtp
+import sql { Row }
 import server/auth { Owner }
-import server/http { Staff }
+import server/db { Tx }
+import server/http { SignedIn, Staff }
+import server/owned
 import server/row_ids { Id }
 import server/tables
+import server/verbs
+import ./email { Email }
 
 // ## Callers
 
 // In order of rank, since the library knows a role by its number.
 pub type Role = member | staff
 
-// The staff share one token, which is a setting.
+data Session is Row { member_id: Int }
+
+// The staff share one token, which is a setting. A member's is stored, as its hash.
 pub fn sign_in(request: http.SignInRequest, staff_token: keys.Key) -> auth.SignIn<Text> {
   proof = auth.verify_key("STAFF_TOKEN", request.bearer(), staff_token) catch e {
     return auth.key_unavailable(e)
   }
 
-  auth.by_proof(proof, Int(Role.staff))
+  if proof is not none { return auth.by_proof(proof, Int(Role.staff)) }
+
+  auth.by_hash(request.bearer(), hash => {
+    session = Sessions.whole().find_by_token<Session>("token_hash", hash) else return :unknown
+    :found("{session.member_id}", Int(Role.member))
+  })
+}
+
+// A member who has confirmed their address. Staff are signed in too, but have no membership.
+pub check Member { pub readonly owner: Owner }
+
+pub Member is verbs.Caller<Text> {
+  checks = ["member"]
+
+  fn admit(take by: SignedIn<Text>, _given: (), edit _tx: verbs.NoDatabase) -> Member {
+    if by.role != Int(Role.member) { fail error.forbidden("only a member can do that") }
+    Member { owner: by.owner() }
+  }
 }
 
 // ## Tables
@@ -42,6 +67,32 @@ Bills is tables.OfMember {
   name = "bill"
   member_column = "member_id"
   fixed = ["original_on"]
+}
+
+pub type Sessions {}
+
+Sessions is tables.OfMember {
+  name = "session"
+  member_column = "member_id"
+  shown_if = "session.expires_at > {sql.now}"
+}
+
+// ## Confirming an address
+// Nobody is signed in yet, so package.stet lets only sessions.stet call these.
+
+data Enrolled is Row { id: Int }
+
+pub fn is_enrolled(address: smtp.Address) -> Bool {
+  Members.whole().any_owner_lookup<Enrolled>("email", address.as_str()) is not none
+}
+
+pub fn member_by_confirmed_email(edit tx: Tx, email: Email) -> Owner? {
+  owned.owner_by_row_in(edit tx, Members.whole(), "email", email)
+}
+
+// It includes one that has expired, so that a new one can replace it.
+pub fn own_session(member: Owner) -> sql.Writable<Sessions> {
+  Sessions.writable(member, hidden: :included)
 }
 
 // ## A member's own rows

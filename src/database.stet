@@ -2,6 +2,8 @@
 import server/db
 import server/db_group
 import server/idempotency_sql
+import server/jobs_sql
+import server/members_sql
 
 pub type Migrations {}
 
@@ -35,6 +37,17 @@ pub Migrations is db.Schema {
           original_on date not null,
           due_on date not null,
           primary key (member_id, number))
+        """,
+    ),
+    jobs_sql.create_calls_table,
+    members_sql.create_email_code_table,
+    db.step(
+      "create_session",
+      """
+        create table session (
+          member_id bigint primary key references member,
+          token_hash bytea not null unique,
+          expires_at timestamptz not null)
         """,
     ),
   ]

@@ -4,17 +4,26 @@
 import cores
 import keys
 import settings
+import smtp
 import system
 import server/config
 import server/db { Db, Tx }
 import server/http
+import server/mail
 import ./access { Role }
 import ./database
 import ./members
+import ./sessions
 
 fn add_routes(edit router: http.Router<Text>) {
   members.add_routes(edit router)
+  sessions.add_routes(edit router)
   router.health("/healthz", () => true)
+}
+
+fn mail_relay() -> mail.Relay {
+  relay = mail.relay("SMTP")
+  if settings.has("SMTP_LOGIN") { relay.with_login_from_env("SMTP_LOGIN") } else { relay }
 }
 
 // HOSTS lists the names that the server answers to, and DATABASE_URL names the database.
@@ -27,6 +36,9 @@ pub fn main() {
     fail config.invalid("STAFF_TOKEN", "it's under 16 bytes, so it could be guessed")
   }
 
+  sender = settings.parsed("MAIL_FROM", smtp.Address.parse, "an email address")
+    else fail config.invalid("MAIL_FROM", "it isn't set")
+  relay = mail_relay()
   http_config = http.Config { max_body: 65_536, staff_role: Int(Role.staff) }
 
   // Check the settings first, since a migration can't be undone.
@@ -48,7 +60,10 @@ pub fn main() {
         http_config,
         request => access.sign_in(request, staff_token),
         http.json_errors,
-        add_routes,
+        router => {
+          add_routes(edit router)
+          router.background(() => sessions.mail_codes(relay, sender))
+        },
       )
     }
   })

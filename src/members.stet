@@ -1,4 +1,4 @@
-// Staff enroll members, and look them up.
+// Staff enroll members, and look them up. A member sees their own membership.
 import error
 import json { Json }
 import sql { Row }
@@ -9,7 +9,7 @@ import server/http { Created, Staff }
 import server/owned
 import server/row_ids { Id }
 import server/verbs { Verbs }
-import ./access { Members }
+import ./access { Member, Members }
 import ./day { Day }
 import ./email { Email }
 import ./membership { Membership }
@@ -19,6 +19,7 @@ pub fn add_routes(edit router: http.Router<Text>) {
   router.change("POST /members", enroll)
   router.read("GET /members", list_members)
   router.query("GET /members/:id", show_member)
+  router.query("GET /me", show_me)
 }
 
 const max_term_years = 10
@@ -84,3 +85,5 @@ fn list_members(staff: Staff<Text>, paging: owned.Wanted<100>) -> Page<Profile> 
 fn show_member(staff: Staff<Text>, edit tx: Tx, id: Id<Members>) -> MemberView {
   view(edit tx, access.member_for_staff(staff, id))
 }
+
+fn show_me(me: Member, edit tx: Tx) -> MemberView { view(edit tx, me.owner) }

@@ -2,7 +2,10 @@
 // and clock. Each scene begins on 2027-03-01, just after 09:00 UTC.
 import json
 import server/db { Schema }
-import server/scenarios { Reply, TestClient, as_user }
+import server/scenarios {
+  Reply, TestClient, anonymous, as_user, becomes_true, checkpoint, last_as_reply,
+  mail_relay_address,
+}
 import server/test_db
 import ./database
 import ./main
@@ -10,7 +13,13 @@ import ./main
 const staff_token: Str = "the-staff-token-for-tests"
 
 pub fn with_server(scene: fn()) {
-  test_db.run(main.main, database.Migrations.steps, settings: ["STAFF_TOKEN={staff_token}"], scene)
+  relay = mail_relay_address("smtp")
+  test_db.run(
+    main.main,
+    database.Migrations.steps,
+    settings: ["STAFF_TOKEN={staff_token}", "SMTP={relay}", "MAIL_FROM=desk@gym.example"],
+    scene,
+  )
 }
 
 pub fn with_token(name: Str, token: Str) -> TestClient {
@@ -30,4 +39,33 @@ pub fn new_member(name: Str, starts_on: Str = "2027-01-15", ends_on: Str = "2028
 
 pub fn enroll(name: Str, starts_on: Str = "2027-01-15", ends_on: Str = "2028-01-14") -> Reply {
   staff().post("/members", new_member(name, starts_on, ends_on))
+}
+
+pub fn ask_for_code(name: Str) -> Reply {
+  anonymous().post("/codes", json.object().put("email", "{name}@example.com").finish())
+}
+
+// Asks for a code, and reads it from the mail.
+pub fn mailed_code(name: Str) -> Text {
+  since = checkpoint()
+  expect ask_for_code(name).status() == 202
+  expect becomes_true(20s, () => not since.outgoing_calls("MAIL {name}@example.com").is_empty())
+  mail = last_as_reply(since.outgoing_calls("MAIL {name}@example.com"))
+  (_, after) = mail.body.cut_text("Your code is ")
+  after?.words().first() else panic("the mail has no code")
+}
+
+pub fn send_code(name: Str, code: Str) -> Reply {
+  body = json.object().put("email", "{name}@example.com").put("code", code).finish()
+  anonymous().post("/sessions", body)
+}
+
+pub fn sign_in(name: Str) -> TestClient {
+  with_token(name, send_code(name, mailed_code(name)).text_at("token"))
+}
+
+// Enrolls a member, and signs them in.
+pub fn join(name: Str, starts_on: Str = "2027-01-15", ends_on: Str = "2028-01-14") -> TestClient {
+  expect enroll(name, starts_on, ends_on).status() == 201
+  sign_in(name)
 }

@@ -1,0 +1,84 @@
+// A member shows that an address is theirs by sending back a code that was mailed to it, and gets
+// a token in return.
+import error
+import json { Json }
+import smtp
+import server/auth
+import server/db { Tx }
+import server/email_codes
+import server/http { Accepted, Anyone }
+import server/jobs
+import server/mail
+import server/members_sql
+import server/rate
+import server/verbs { Verbs }
+import ./access
+import ./email { Email }
+
+// Only its table of codes is used.
+const codes = members_sql.Accounts {}
+
+const session_lifetime = 24h
+
+pub fn add_routes(edit router: http.Router<Text>) {
+  router.write("POST /codes", request_code)
+
+  // A token is never stored, so a retry can't be sent the same one.
+  router.change("POST /sessions", confirm_code, key: :ignored)
+}
+
+data CodeRequest is Json { email: Email }
+data Queued is Json {}
+
+// The reply is the same for any address, so it doesn't tell a stranger who is a member.
+// `email_codes.request` has its own rate limits.
+fn request_code(
+  _: Anyone<http.NoLimit>,
+  request: http.Request,
+  wanted: CodeRequest,
+) -> Accepted<Queued> {
+  email_codes.request(request, "{wanted.email}", codes)
+  Accepted(Queued {})
+}
+
+// Runs until the server stops.
+pub fn mail_codes(relay: mail.Relay, sender: smtp.Address) {
+  email_codes.send_codes(codes, (address, code) => {
+    if access.is_enrolled(address) {
+      jobs.require_sent(mail.try_send_smtp(relay, "", code_mail(sender, address, code)))
+    }
+  })
+}
+
+fn code_mail(sender: smtp.Address, to: smtp.Address, code: Str) -> smtp.Mail {
+  smtp.Mail {
+    sender: smtp.Mailbox { name: "", address: sender },
+    to: [smtp.Mailbox { name: "", address: to }],
+    subject: "Your code for freezing your gym membership",
+    text: """
+      Your code is {code}
+
+      It works once, within the next hour. If you didn't ask for it, you can ignore this mail.
+      """,
+  }
+}
+
+// Members on the gym's own network share an address, so this is generous.
+type Confirmations {}
+Confirmations is http.Limit { rate = rate.Rate { name: "confirmations", n: 600, per: 1h } }
+
+data Confirmation is Json { email: Email, code: Text }
+
+// The member's last token stops working.
+fn confirm_code(_: Anyone<Confirmations>, edit tx: Tx, sent: Confirmation) -> http.Response {
+  email_codes.use_up(edit tx, "{sent.email}", sent.code, codes)
+  member = error.found(access.member_by_confirmed_email(edit tx, sent.email))
+  token = auth.new_token()
+  tx.execute("""
+    insert into {access.own_session(member)} (token_hash, expires_at)
+    values ({token.hash}, {Clock.now() + session_lifetime})
+    on conflict (member_id) do update
+    set token_hash = excluded.token_hash, expires_at = excluded.expires_at
+    """)
+  http.json_with_token(201, "token", token)
+}

@@ -1,0 +1,67 @@
+import server/scenarios { anonymous, becomes_true, checkpoint, move_clock, set_peer, wait }
+import ./scenes { ask_for_code, join, mailed_code, send_code, sign_in, staff, with_server }
+
+with scenarios
+
+test "a member confirms their address, and sees their own membership" {
+  with_server(() => {
+    (ann, bo) = (join("ann"), join("bo"))
+    expect ann.get("/me").text_at("name") == "ann" and bo.get("/me").text_at("name") == "bo"
+    expect anonymous().get("/me").status() == 401
+    expect staff().get("/me").status() == 403 and ann.get("/members").status() == 403
+  })
+}
+
+test "a code works once, for its own address, and for an hour" {
+  with_server(() => {
+    for name in ["ann", "bo"] { _ = scenes.enroll(name) }
+    since = checkpoint()
+    (anns_code, bos_code) = (mailed_code("ann"), mailed_code("bo"))
+    expect send_code("ann", "aaaa-aaaa-aaaa").status() == 403
+    expect send_code("bo", anns_code).status() == 403
+    expect send_code("ANN", anns_code).status() == 201
+    expect send_code("ann", anns_code).status() == 403
+    expect not since.was_logged(anns_code)
+
+    move_clock(61m)
+    expect send_code("bo", bos_code).status() == 403
+  })
+}
+
+test "a stranger's address gets the same reply as a member's, and no mail" {
+  with_server(() => {
+    _ = scenes.enroll("ann")
+    since = checkpoint()
+    (stranger, member) = (ask_for_code("eve"), ask_for_code("ann"))
+    expect stranger.status() == 202 and member.status() == 202 and stranger.body == member.body
+    wait(20s)
+    expect since.outgoing_calls("MAIL ann@example.com").size == 1
+    expect since.outgoing_calls("MAIL").size == 1
+  })
+}
+
+test "a code is mailed once the relay is back" {
+  with_server(() => {
+    _ = scenes.enroll("ann")
+    set_peer("smtp", :down)
+    expect ask_for_code("ann").status() == 202
+    wait(10s)
+    since = checkpoint()
+    set_peer("smtp", :ok)
+    expect becomes_true(2m, () => not since.outgoing_calls("MAIL ann@example.com").is_empty())
+  })
+}
+
+test "a token lasts for a day, or until the member gets another" {
+  with_server(() => {
+    first = join("ann")
+    second = sign_in("ann")
+    expect first.get("/me").status() == 401
+
+    move_clock(23h)
+    expect second.get("/me").status() == 200
+    move_clock(1h)
+    expect second.get("/me").status() == 401
+    expect sign_in("ann").get("/me").status() == 200
+  })
+}
