@@ -69,6 +69,14 @@ Bills is tables.OfMember {
   fixed = ["original_on"]
 }
 
+// "freeze" is a reserved word in Postgres.
+pub type Freezes {}
+
+Freezes is tables.OfMember {
+  name = "freeze_period"
+  member_column = "member_id"
+}
+
 pub type Sessions {}
 
 Sessions is tables.OfMember {
@@ -100,6 +108,8 @@ pub fn own_session(member: Owner) -> sql.Writable<Sessions> {
 pub fn own_row(member: Owner) -> sql.Writable<Members> { Members.writable(member) }
 
 pub fn own_bills(member: Owner) -> sql.Writable<Bills> { Bills.writable(member) }
+
+pub fn own_freezes(member: Owner) -> sql.Writable<Freezes> { Freezes.writable(member) }
 
 // ## Staff
 

@@ -50,5 +50,17 @@ pub Migrations is db.Schema {
           expires_at timestamptz not null)
         """,
     ),
+    db.step(
+      "create_freeze_period",
+      """
+        create table freeze_period (
+          id bigserial primary key,
+          member_id bigint not null references member,
+          starts_on date not null,
+          ends_on date not null,
+          check (starts_on <= ends_on));
+        create index freeze_by_member on freeze_period (member_id, id)
+        """,
+    ),
   ]
 }

@@ -19,4 +19,7 @@ pub fn Day.of(date: Date) -> Day { Day { number: date.day_number() } }
 
 pub fn Day.date(self) -> Date { Date.from_day_number(@number) }
 
+// A term is bounded, and so is how far its freezes can extend it, so no caller leaves the calendar.
+pub fn Day.plus(self, days: i128) -> Day { Day { number: Int(@number + days) } }
+
 test "a day reads back from its text" (day: Day) { expect Day.read("{day}") == day }

@@ -6,18 +6,22 @@ import keys
 import settings
 import smtp
 import system
+import tzdata
+import zone { Zone }
 import server/config
 import server/db { Db, Tx }
 import server/http
 import server/mail
 import ./access { Role }
 import ./database
+import ./freezes
 import ./members
 import ./sessions
 
 fn add_routes(edit router: http.Router<Text>) {
   members.add_routes(edit router)
   sessions.add_routes(edit router)
+  freezes.add_routes(edit router)
   router.health("/healthz", () => true)
 }
 
@@ -39,6 +43,9 @@ pub fn main() {
   sender = settings.parsed("MAIL_FROM", smtp.Address.parse, "an email address")
     else fail config.invalid("MAIL_FROM", "it isn't set")
   relay = mail_relay()
+  gym_zone = settings.parsed("TIME_ZONE", tzdata.load, "a time zone, such as Europe/Berlin")
+    else Zone.new_utc()
+
   http_config = http.Config { max_body: 65_536, staff_role: Int(Role.staff) }
 
   // Check the settings first, since a migration can't be undone.
@@ -53,7 +60,7 @@ pub fn main() {
   // connections. Each has its own copy of anything that's created inside this call
   // (`stet doc SERVICE.cores`).
   cores.each(config.core_count(port), _ => {
-    with Db = opened {
+    with Db = opened, settings.Given = settings.give(gym_zone) {
       http.serve(
         host,
         port,

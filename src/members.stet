@@ -34,6 +34,8 @@ data NewMember is Json { name: Name, email: Email, starts_on: TermDate, ends_on:
 
 data Profile is Json, Row { id: Id<Members>, name: Text, email: Email }
 
+data FreezeView is Json { id: Int, starts_on: Day, ends_on: Day, days: Int }
+
 data MemberView is Json {
   id: Id<Members>,
   name: Text,
@@ -42,6 +44,7 @@ data MemberView is Json {
   original_ends_on: Day,
   ends_on: Day,
   billing_dates: List<Day>,
+  freezes: List<FreezeView>,
 }
 
 fn view(edit tx: Tx, member: Owner) -> MemberView {
@@ -55,6 +58,12 @@ fn view(edit tx: Tx, member: Owner) -> MemberView {
     original_ends_on: membership.term.original_ends_on,
     ends_on: membership.term.ends_on,
     billing_dates: membership.billing_dates(),
+    freezes: membership.freezes.map((id, freeze) => FreezeView {
+      id,
+      starts_on: freeze.starts_on,
+      ends_on: freeze.ends_on,
+      days: freeze.days(),
+    }),
   }
 }
 

@@ -1,6 +1,8 @@
-// One member's term and billing dates, and the rules about them.
+// One member's term, billing dates and freezes, and the rules about them.
+import maps
 import sql { Row }
 import time { Date }
+import ./calendar { Calendar, Freeze }
 import ./day { Day }
 
 // A term includes both its first and its last day.
@@ -10,7 +12,7 @@ pub data Term is Row { starts_on: Day, original_ends_on: Day, ends_on: Day }
 pub data Bill is Row { original_on: Day, due_on: Day }
 
 // Bills are numbered from 1, in the order of their dates.
-pub data Membership { term: Term, bills: Map<Int, Bill> = Map() }
+pub data Membership { term: Term, bills: Map<Int, Bill> = Map(), freezes: Calendar = Map() }
 
 // Returns a membership that's billed on its first day, and monthly from then to its last.
 pub fn Membership.new(starts_on: Date, ends_on: Date) -> Membership {
@@ -28,13 +30,67 @@ pub fn Membership.new(starts_on: Date, ends_on: Date) -> Membership {
 
 pub fn Membership.billing_dates(self) -> List<Day> { @bills.map((_, bill) => bill.due_on) }
 
+// ## Requesting a freeze
+
+pub type Refusal = too_soon | outside_term | overlaps
+
+// A freeze may run past the term's last day, since it moves that day too.
+pub fn Membership.refusal(self, wanted: Freeze, today: Day) -> Refusal? {
+  if wanted.starts_on <= today { return :too_soon }
+  if not (@term.starts_on <= wanted.starts_on <= @term.ends_on) { return :outside_term }
+  if @freezes.any((_, freeze) => freeze.overlaps(wanted)) { return :overlaps }
+  none
+}
+
+pub fn Membership.request(edit self, wanted: Freeze, today: Day) {
+  if @refusal(wanted, today) is some(refusal) { fail refusal }
+  maps.add(edit @freezes, wanted)
+  @reschedule()
+}
+
+// Every date is worked out from its original, so the order of the changes makes no difference.
+fn Membership.reschedule(edit self) {
+  @term.ends_on = @term.original_ends_on.plus(calendar.total_days(@freezes))
+  for _, edit bill in @bills { bill.due_on = calendar.moved(@freezes, bill.original_on) }
+}
+
+// ## What has to hold
+
 // This is checked whenever a membership is saved.
 pub fn Membership.is_valid(self) -> Bool {
-  @term.ends_on == @term.original_ends_on and are_in_order(@bills)
+  @term.ends_on.number == @term.original_ends_on.number + calendar.total_days(@freezes)
+    and are_within(@freezes, @term)
+    and are_apart(@freezes)
+    and are_in_order(@bills)
+    and are_moved(@bills, @freezes)
+}
+
+// The term's last day is never frozen, since a freeze that reached it would have moved it.
+fn are_within(freezes: Calendar, term: Term) -> Bool {
+  every _, freeze in freezes {
+    term.starts_on <= freeze.starts_on and freeze.ends_on < term.ends_on
+  }
+}
+
+fn are_apart(freezes: Calendar) -> Bool {
+  every id, freeze in freezes {
+    every other_id, other in freezes { id == other_id or not freeze.overlaps(other) }
+  }
 }
 
 fn are_in_order(bills: Map<Int, Bill>) -> Bool {
   every number, bill in bills {
-    every later_number, later in bills { later_number <= number or bill.due_on < later.due_on }
+    every later_number, later in bills {
+      later_number <= number
+        or (bill.original_on < later.original_on and bill.due_on < later.due_on)
+    }
+  }
+}
+
+fn are_moved(bills: Map<Int, Bill>, freezes: Calendar) -> Bool {
+  every _, bill in bills {
+    not calendar.is_frozen(freezes, bill.due_on.number)
+      and bill.due_on.number
+        == bill.original_on.number + calendar.days_begun_by(freezes, bill.due_on.number)
   }
 }

@@ -4,6 +4,12 @@ fn membership(starts_on: Str, ends_on: Str) -> Membership {
   Membership(date(starts_on), date(ends_on))
 }
 
+fn freeze(starts_on: Str, ends_on: Str) -> Freeze {
+  Freeze { starts_on: Day.of(date(starts_on)), ends_on: Day.of(date(ends_on)) }
+}
+
+const today = Day.of(date("2027-03-01"))
+
 fn Membership.shown_dates(self) -> Text { @billing_dates().map(day => "{day}").join(" ") }
 
 test "bills are monthly, and return to their day after a short month" {
@@ -18,4 +24,29 @@ test "a bill may fall on the term's last day" {
 test "a new membership is valid" (starts_on: Date, days: u8) {
   ends_on = starts_on.plus_days(Int(days) * 14) else return
   expect Membership(starts_on, ends_on).is_valid()
+}
+
+test "a bill on a freeze's first day moves to the day after its last" {
+  var ann = membership("2027-03-15", "2027-05-14")
+  ann.request(freeze("2027-03-16", "2027-03-17"), today)
+  expect ann.shown_dates() == "2027-03-15 2027-04-17"
+  ann.request(freeze("2027-04-17", "2027-04-19"), today)
+  expect ann.shown_dates() == "2027-03-15 2027-04-20"
+}
+
+test "a bill that's moved into an earlier booking moves past that too" {
+  var ann = membership("2027-04-10", "2027-05-31")
+  ann.request(freeze("2027-05-12", "2027-05-20"), today)
+  expect ann.shown_dates() == "2027-04-10 2027-05-10"
+  ann.request(freeze("2027-05-05", "2027-05-07"), today)
+  expect ann.shown_dates() == "2027-04-10 2027-05-22" and ann.is_valid()
+}
+
+test "a freeze may start on any day of the term, as it has been extended" {
+  var ann = membership("2027-04-01", "2027-04-30")
+  expect ann.request(freeze("2027-03-31", "2027-04-02"), today) fails :outside_term
+  expect ann.request(freeze("2027-05-01", "2027-05-02"), today) fails :outside_term
+  ann.request(freeze("2027-04-30", "2027-05-09"), today)
+  ann.request(freeze("2027-05-10", "2027-05-10"), today)
+  expect "{ann.term.ends_on}" == "2027-05-11" and ann.is_valid()
 }

@@ -5,16 +5,21 @@ import server/auth { Owner }
 import server/db { Tx }
 import server/db_group
 import ./access
+import ./calendar { Freeze }
 import ./day { Day }
 import ./membership { Bill, Membership, Term }
 
 fn list_tables(edit membership: Membership, edit tables: db_group.Tables) {
   tables.required_row("member (id)", edit membership.term)
   tables.rows("bill (member_id, number)", edit membership.bills)
+  tables.rows("freeze_period (member_id, id)", edit membership.freezes)
 }
 
 fn key(member: Owner) -> db_group.Key {
-  db_group.owned_tables(access.own_row(member)).with_table(access.own_bills(member)).key([])
+  db_group.owned_tables(access.own_row(member))
+    .with_table(access.own_bills(member))
+    .with_table(access.own_freezes(member))
+    .key([])
 }
 
 // What db_group loads the rows into. Its term is always replaced.
@@ -31,11 +36,36 @@ pub fn create(edit tx: Tx, member: Owner, new: Membership) {
   })
 }
 
+// Locks a membership and changes it. Returns it as it's then stored.
+pub fn update<E>(
+  edit tx: Tx,
+  member: Owner,
+  today: Day,
+  change: pure fn(edit Membership, Day) fails E,
+) -> Membership {
+  (_, saved) = db_group.update(
+    edit tx,
+    key(member),
+    unloaded,
+    list_tables,
+    Membership.is_valid,
+    stored => { change(edit stored, today) },
+  )
+
+  saved
+}
+
 data NumberedBill is Row { number: Int, bill: Bill }
+data NumberedFreeze is Row { id: Int, freeze: Freeze }
 
 // Reads a membership without locking it.
 pub fn find(edit tx: Tx, member: Owner) -> Membership {
   term = error.found(tx.one<Term>("select * from {access.own_row(member)}"))
   bills = tx.all<NumberedBill>("select * from {access.own_bills(member)} order by number")
-  Membership { term, bills: Map.of(bills, row => (row.number, row.bill)) }
+  freezes = tx.all<NumberedFreeze>("select * from {access.own_freezes(member)} order by starts_on")
+  Membership {
+    term,
+    bills: Map.of(bills, row => (row.number, row.bill)),
+    freezes: Map.of(freezes, row => (row.id, row.freeze)),
+  }
 }

@@ -69,3 +69,8 @@ pub fn join(name: Str, starts_on: Str = "2027-01-15", ends_on: Str = "2028-01-14
   expect enroll(name, starts_on, ends_on).status() == 201
   sign_in(name)
 }
+
+pub fn freeze(member: TestClient, starts_on: Str, ends_on: Str) -> Reply {
+  body = json.object().put("starts_on", starts_on).put("ends_on", ends_on).finish()
+  member.post("/me/freezes", body)
+}

@@ -1,0 +1,55 @@
+import server/scenarios { kill, move_clock, start }
+import ./scenes { freeze, join, staff, with_server }
+
+with scenarios
+
+test "a freeze extends the term, and moves the later billing dates" {
+  with_server(() => {
+    ann = join("ann", "2027-02-15", "2027-05-14")
+    booked = freeze(ann, "2027-04-01", "2027-04-10")
+    expect booked.status() == 201 and booked.int_at("days") == 10
+    expect booked.text_at("term_ends_on") == "2027-05-24"
+    expect booked.json_at("billing_dates") == `["2027-02-15","2027-03-15","2027-04-25"]`
+
+    kill()
+    start([])
+    me = ann.get("/me")
+    expect me.text_at("original_ends_on") == "2027-05-14" and me.text_at("ends_on") == "2027-05-24"
+    expect me.json_at("billing_dates") == booked.json_at("billing_dates")
+    expect me.json_at("freezes")
+      == `[{"id":1,"starts_on":"2027-04-01","ends_on":"2027-04-10","days":10}]`
+  })
+}
+
+test "a refused freeze says why, and changes nothing" {
+  with_server(() => {
+    ann = join("ann")
+    expect freeze(ann, "2027-04-01", "2027-04-10").status() == 201
+    before = ann.get("/me").body
+
+    for (starts_on, ends_on, status, code) in [
+      ("2027-05-02", "2027-05-01", 400, "bad_dates"),
+      ("2027-03-01", "2027-03-05", 409, "too_soon"),
+      ("2028-01-25", "2028-01-26", 409, "outside_term"),
+      ("2027-04-10", "2027-04-12", 409, "overlaps"),
+    ] {
+      refused = freeze(ann, starts_on, ends_on)
+      expect refused.status() == status and refused.text_at("code") == code
+    }
+
+    expect freeze(ann, "2027-04-31", "2027-05-01").status() == 400
+    expect freeze(staff(), "2027-05-01", "2027-05-02").status() == 403
+    expect ann.get("/me").body == before
+  })
+}
+
+test "today is the date in the gym's time zone" {
+  with_server(() => {
+    ann = join("ann")
+    kill()
+    start(["TIME_ZONE=Pacific/Auckland"])
+    move_clock(3h)  // It's now noon in UTC, and one in the morning of March 2 in Auckland.
+    expect freeze(ann, "2027-03-02", "2027-03-02").text_at("code") == "too_soon"
+    expect freeze(ann, "2027-03-03", "2027-03-03").status() == 201
+  })
+}
