@@ -7,6 +7,8 @@
 - **What if a billing date is moved into, or past, a freeze that was booked earlier?** Moving it by
   the new freeze's days alone could leave it inside the other, which SPEC.md forbids. So it moves by
   that freeze's days too, and the order in which freezes were booked makes no difference.
+- **Which is "the longest freeze that would fit"?** The longest that starts on the day that was asked
+  for. A later start might allow more, but isn't offered.
 - **May a freeze start today?** No, tomorrow is the earliest, since today's bill may already have
   been taken. Nobody can backdate a freeze, even for an injury.
 - **What if a later freeze lies in the days that a canceled one had added to the term?** It would

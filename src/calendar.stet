@@ -3,6 +3,9 @@ import maps
 import sql { Row }
 import ./day { Day }
 
+pub const max_frozen_days = 90
+pub const window_days = 365
+
 // Both of its dates are frozen.
 pub data Freeze is Row { starts_on: Day, ends_on: Day } where @starts_on <= @ends_on
 
@@ -17,11 +20,19 @@ pub fn Freeze.overlaps(self, other: Freeze) -> Bool {
   @starts_on <= other.ends_on and other.starts_on <= @ends_on
 }
 
+// Counts its days from `first` to `last`, including both.
+pub fn Freeze.days_within(self, first: Int, last: Int) -> Int {
+  (from, to) = (max(@starts_on.number, first), min(@ends_on.number, last))
+  if from <= to { to - from + 1 } else { 0 }
+}
+
 pub fn is_frozen(freezes: Calendar, day: Int) -> Bool {
   any _, freeze in freezes { freeze.covers(day) }
 }
 
 pub fn total_days(freezes: Calendar) -> i128 { maps.sum(freezes, freeze => freeze.days()) }
+
+// ## Moving a date
 
 // Adds up the whole of each freeze that starts on or before `day`.
 pub fn days_begun_by(freezes: Calendar, day: Int) -> i128 {
@@ -37,4 +48,44 @@ pub fn moved(freezes: Calendar, original: Day) -> Day {
     if next == day { return day }
     day = next
   }
+}
+
+// ## The limit
+
+pub fn frozen_within(freezes: Calendar, first: Int, last: Int) -> i128 {
+  maps.sum(freezes, freeze => freeze.days_within(first, last))
+}
+
+// Returns how many days a new freeze from `start` may last, which is 0 if none fits.
+pub fn longest_from(freezes: Calendar, start: Day) -> Int {
+  min(days_until_frozen(freezes, start), days_until_limit(freezes, start))
+}
+
+// It looks no further than the longest freeze could reach.
+fn days_until_frozen(freezes: Calendar, start: Day) -> Int {
+  var days = max_frozen_days
+  for _, freeze in freezes {
+    if start <= freeze.ends_on {
+      days = min(days, max(freeze.starts_on.number - start.number, 0))
+    }
+  }
+
+  days
+}
+
+// Freezes that are booked for later count too, so this tries each window that the new one could
+// touch, and not just the year before it.
+fn days_until_limit(freezes: Calendar, start: Day) -> Int {
+  var days = max_frozen_days
+  for first in start.number - window_days + 1..start.number + max_frozen_days {
+    last = first + window_days - 1
+    room = max_frozen_days - Int(frozen_within(freezes, first, last))
+
+    // The new freeze enters the window on this day. If the window ends before its room is used up,
+    // it sets no limit.
+    entry = max(first, start.number)
+    if entry + room <= last { days = min(days, entry + room - start.number) }
+  }
+
+  days
 }

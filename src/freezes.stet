@@ -5,7 +5,7 @@ import maps
 import settings
 import zone { Zone }
 import server/db { Tx }
-import server/http
+import server/http { Reply }
 import server/verbs { Verbs }
 import ./access { Member }
 import ./calendar { Freeze }
@@ -33,16 +33,33 @@ data Booked is Json {
   billing_dates: List<Day>,
 }
 
-fn request_freeze(me: Member, edit tx: Tx, new: NewFreeze) -> http.Created<Booked> {
+data Offer is Json { starts_on: Day, ends_on: Day, days: Int }
+
+// It has the fields of any other error, and the offer.
+data Refused { error: Literal, code: Literal, longest_that_fits: Offer? }
+Refused is Json { writes_null = true }
+
+type Answer = booked(Booked) | refused(Refused)
+
+Answer is Reply {
+  fn respond(take self) -> http.Response {
+    match self {
+      :booked(booked) => http.json(201, json.encode(booked))
+      :refused(refused) => http.json(409, json.encode(refused))
+    }
+  }
+}
+
+fn request_freeze(me: Member, edit tx: Tx, new: NewFreeze) -> Answer {
   error.check(new.starts_on <= new.ends_on, "the freeze ends before it starts", code: "bad_dates")
   wanted = Freeze { starts_on: new.starts_on, ends_on: new.ends_on }
   saved = memberships.update(edit tx, me.owner, today(), (membership, today) => {
     membership.request(wanted, today)
   }) catch Refusal(refusal) {
-    fail as_error(refusal)
+    return :refused(explain(refusal))
   }
 
-  http.Created(Booked {
+  :booked(Booked {
     id: maps.last_key(saved.freezes),
     starts_on: wanted.starts_on,
     ends_on: wanted.ends_on,
@@ -52,10 +69,20 @@ fn request_freeze(me: Member, edit tx: Tx, new: NewFreeze) -> http.Created<Booke
   })
 }
 
-fn as_error(refusal: Refusal) -> error.Error {
-  match refusal {
-    :too_soon => error.conflict("a freeze can start tomorrow at the earliest", code: "too_soon")
-    :outside_term => error.conflict("a freeze has to start within your term", code: "outside_term")
-    :overlaps => error.conflict("some of those days are already frozen", code: "overlaps")
-  }
+fn explain(refusal: Refusal) -> Refused {
+  (code, message) = wording(refusal)
+  offer = refusal.offer().map(freeze => Offer {
+    starts_on: freeze.starts_on,
+    ends_on: freeze.ends_on,
+    days: freeze.days(),
+  })
+
+  Refused { error: message, code, longest_that_fits: offer }
+}
+
+table wording(refusal: Refusal) -> (Literal, Literal) {
+  :too_soon      => ("too_soon", "a freeze can start tomorrow at the earliest")
+  :outside_term  => ("outside_term", "a freeze has to start within your term")
+  :overlaps(_)   => ("overlaps", "some of those days are already frozen")
+  :over_limit(_) => ("over_limit", "that would make more than 90 frozen days in 365")
 }

@@ -1,4 +1,5 @@
-import server/scenarios { kill, move_clock, start }
+import tasks
+import server/scenarios { becomes_true, kill, move_clock, start }
 import ./scenes { freeze, join, staff, with_server }
 
 with scenarios
@@ -51,5 +52,47 @@ test "today is the date in the gym's time zone" {
     move_clock(3h)  // It's now noon in UTC, and one in the morning of March 2 in Auckland.
     expect freeze(ann, "2027-03-02", "2027-03-02").text_at("code") == "too_soon"
     expect freeze(ann, "2027-03-03", "2027-03-03").status() == 201
+  })
+}
+
+test "a freeze over the limit is offered the longest that fits, which is then accepted" {
+  with_server(() => {
+    ann = join("ann")
+    expect freeze(ann, "2027-04-01", "2027-05-30").int_at("days") == 60
+
+    refused = freeze(ann, "2027-09-01", "2027-10-31")
+    expect refused.status() == 409 and refused.text_at("code") == "over_limit"
+    expect refused.json_at("longest_that_fits")
+      == `{"starts_on":"2027-09-01","ends_on":"2027-09-30","days":30}`
+
+    expect freeze(ann, "2027-09-01", "2027-09-30").status() == 201
+    expect freeze(ann, "2027-12-01", "2027-12-01").json_at("longest_that_fits") == "null"
+  })
+}
+
+test "requests that come together can't pass the limit between them" {
+  with_server(() => {
+    ann = join("ann")
+    months = ["04", "06", "08", "10"]
+    statuses = simulate(only: [], () => tasks.map_index(months.size, i => {
+      freeze(ann, "2027-{months[i]}-01", "2027-{months[i]}-30").status()
+    }))
+
+    expect statuses.sorted() == [201, 201, 201, 409]
+    me = ann.get("/me")
+    expect me.int_at("freezes.size") == 3 and me.text_at("ends_on") == "2028-04-13"
+  })
+}
+
+test "a request that's retried after a fault is booked once" {
+  set_time_limit(5m)
+  with_server(() => {
+    ann = join("ann").with_header("idempotency-key", "k")
+    _ = simulate(() => freeze(ann, "2027-04-01", "2027-04-10"))
+    expect becomes_true(2m, () => freeze(ann, "2027-04-01", "2027-04-10").end is :status(201))
+
+    me = ann.get("/me")
+    expect me.int_at("freezes.size") == 1 and me.text_at("ends_on") == "2028-01-24"
+    expect me.text_at("billing_dates.3") == "2027-04-25"
   })
 }

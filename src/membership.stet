@@ -2,7 +2,7 @@
 import maps
 import sql { Row }
 import time { Date }
-import ./calendar { Calendar, Freeze }
+import ./calendar { Calendar, Freeze, max_frozen_days, window_days }
 import ./day { Day }
 
 // A term includes both its first and its last day.
@@ -32,14 +32,32 @@ pub fn Membership.billing_dates(self) -> List<Day> { @bills.map((_, bill) => bil
 
 // ## Requesting a freeze
 
-pub type Refusal = too_soon | outside_term | overlaps
+// An offer is the longest freeze that fits from the same first day, if any does.
+pub type Refusal = too_soon | outside_term | overlaps(offer: Freeze?) | over_limit(offer: Freeze?)
+
+pub fn Refusal.offer(self) -> Freeze? {
+  match self {
+    :overlaps(offer) | :over_limit(offer) => offer
+    :too_soon | :outside_term => none
+  }
+}
 
 // A freeze may run past the term's last day, since it moves that day too.
 pub fn Membership.refusal(self, wanted: Freeze, today: Day) -> Refusal? {
   if wanted.starts_on <= today { return :too_soon }
   if not (@term.starts_on <= wanted.starts_on <= @term.ends_on) { return :outside_term }
-  if @freezes.any((_, freeze) => freeze.overlaps(wanted)) { return :overlaps }
-  none
+
+  longest = calendar.longest_from(@freezes, wanted.starts_on)
+  if wanted.days() <= longest { return none }
+
+  offer: Freeze? = if longest > 0 {
+    Freeze { starts_on: wanted.starts_on, ends_on: wanted.starts_on.plus(longest - 1) }
+  } else {
+    none
+  }
+
+  overlaps = any _, freeze in @freezes { freeze.overlaps(wanted) }
+  if overlaps { :overlaps(offer) } else { :over_limit(offer) }
 }
 
 pub fn Membership.request(edit self, wanted: Freeze, today: Day) {
@@ -61,6 +79,7 @@ pub fn Membership.is_valid(self) -> Bool {
   @term.ends_on.number == @term.original_ends_on.number + calendar.total_days(@freezes)
     and are_within(@freezes, @term)
     and are_apart(@freezes)
+    and are_under_limit(@freezes, @term)
     and are_in_order(@bills)
     and are_moved(@bills, @freezes)
 }
@@ -75,6 +94,13 @@ fn are_within(freezes: Calendar, term: Term) -> Bool {
 fn are_apart(freezes: Calendar) -> Bool {
   every id, freeze in freezes {
     every other_id, other in freezes { id == other_id or not freeze.overlaps(other) }
+  }
+}
+
+// No other window has a day of the term in it.
+fn are_under_limit(freezes: Calendar, term: Term) -> Bool {
+  every first in term.starts_on.number - window_days + 1..=term.ends_on.number {
+    calendar.frozen_within(freezes, first, first + window_days - 1) <= max_frozen_days
   }
 }
 

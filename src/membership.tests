@@ -50,3 +50,37 @@ test "a freeze may start on any day of the term, as it has been extended" {
   ann.request(freeze("2027-05-10", "2027-05-10"), today)
   expect "{ann.term.ends_on}" == "2027-05-11" and ann.is_valid()
 }
+
+test "ninety days fit, and a longer freeze is offered ninety" {
+  var ann = membership("2027-01-01", "2029-12-31")
+  ninety = freeze("2027-04-01", "2027-06-29")
+  expect ann.refusal(freeze("2027-04-01", "2027-06-30"), today) == :over_limit(ninety)
+  expect ann.refusal(freeze("2027-04-01", "9999-12-31"), today) == :over_limit(ninety)
+  ann.request(ninety, today)
+  expect ann.refusal(freeze("2027-12-01", "2027-12-01"), today) == :over_limit(none)
+}
+
+test "a frozen day stops counting after 365 days, even in a leap year" {
+  var ann = membership("2027-01-01", "2029-12-31")
+  ann.request(freeze("2027-04-01", "2027-06-29"), today)
+  expect ann.refusal(freeze("2028-03-30", "2028-03-31"), today) == :over_limit(none)
+
+  // Each new day comes in as an old one leaves the window.
+  ann.request(freeze("2028-03-31", "2028-06-28"), today)
+  expect ann.is_valid()
+}
+
+test "a freeze that's booked for later limits an earlier one" {
+  var ann = membership("2027-01-01", "2029-12-31")
+  ann.request(freeze("2027-10-01", "2027-12-19"), today)
+  expect ann.refusal(freeze("2027-04-01", "2027-04-30"), today)
+    == :over_limit(freeze("2027-04-01", "2027-04-10"))
+}
+
+test "an offer stops short of the next freeze" {
+  var ann = membership("2027-01-01", "2029-12-31")
+  ann.request(freeze("2027-04-06", "2027-04-07"), today)
+  expect ann.refusal(freeze("2027-04-01", "2027-12-31"), today)
+    == :overlaps(freeze("2027-04-01", "2027-04-05"))
+  expect ann.refusal(freeze("2027-04-07", "2027-04-09"), today) == :overlaps(none)
+}
