@@ -118,6 +118,10 @@ pub fn member_for_staff(staff: Staff<Text>, id: Id<Members>) -> Owner {
   http.owner_for(staff, "{id.value}")
 }
 
+pub fn member_with_freeze(_staff: Staff<Text>, edit tx: Tx, id: Int) -> Owner? {
+  owned.owner_by_row_in(edit tx, Freezes.whole(), "id", id)
+}
+
 pub fn all_members(staff: Staff<Text>) -> sql.Writable<Members, sql.Everyone> {
   Members.whole().for_staff(staff)
 }

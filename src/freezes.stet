@@ -4,23 +4,28 @@ import json { Json }
 import maps
 import settings
 import zone { Zone }
+import server/auth { Owner }
 import server/db { Tx }
-import server/http { Reply }
+import server/http { Reply, Staff }
 import server/verbs { Verbs }
 import ./access { Member }
 import ./calendar { Freeze }
 import ./day { Day }
-import ./membership { Refusal }
+import ./membership { CantCancel, Refusal }
 import ./memberships
 
 pub fn add_routes(edit router: http.Router<Text>) {
   router.change("POST /me/freezes", request_freeze)
+  router.change("DELETE /me/freezes/:id", cancel_own)
+  router.change("DELETE /freezes/:id", cancel_as_staff)
 }
 
 // The date at the gym.
 fn today() -> Day {
   Day.of(settings.Given<Zone>.get().to_local(Clock.now()).date)
 }
+
+// ## Requesting
 
 data NewFreeze is Json { starts_on: Day, ends_on: Day }
 
@@ -85,4 +90,33 @@ table wording(refusal: Refusal) -> (Literal, Literal) {
   :outside_term  => ("outside_term", "a freeze has to start within your term")
   :overlaps(_)   => ("overlaps", "some of those days are already frozen")
   :over_limit(_) => ("over_limit", "that would make more than 90 frozen days in 365")
+}
+
+// ## Canceling
+
+// Someone else's freeze gets 404, as if it didn't exist.
+fn cancel_own(me: Member, edit tx: Tx, id: Int) { cancel(edit tx, me.owner, id) }
+
+fn cancel_as_staff(staff: Staff<Text>, edit tx: Tx, id: Int) {
+  member = error.found(access.member_with_freeze(staff, edit tx, id))
+  cancel(edit tx, member, id)
+}
+
+fn cancel(edit tx: Tx, member: Owner, id: Int) {
+  _ = memberships.update(edit tx, member, today(), (membership, today) => {
+    membership.cancel(id, today)
+  }) catch CantCancel(reason) {
+    fail as_error(reason)
+  }
+}
+
+fn as_error(reason: CantCancel) -> error.Error {
+  match reason {
+    :unknown => error.not_found()
+    :started => error.conflict("that freeze has already started", code: "started")
+    :later_freeze => error.conflict(
+      "a later freeze would be left outside the term, so cancel that one first",
+      code: "later_freeze",
+    )
+  }
 }

@@ -1,6 +1,6 @@
 import tasks
 import server/scenarios { becomes_true, kill, move_clock, start }
-import ./scenes { freeze, join, staff, with_server }
+import ./scenes { freeze, join, sign_in, staff, with_server }
 
 with scenarios
 
@@ -94,5 +94,57 @@ test "a request that's retried after a fault is booked once" {
     me = ann.get("/me")
     expect me.int_at("freezes.size") == 1 and me.text_at("ends_on") == "2028-01-24"
     expect me.text_at("billing_dates.3") == "2027-04-25"
+  })
+}
+
+test "a freeze is canceled by its member or by staff, and by nobody else" {
+  with_server(() => {
+    (ann, bo) = (join("ann"), join("bo"))
+    before = ann.get("/me").body
+    first = freeze(ann, "2027-04-01", "2027-05-15").int_at("id")
+    second = freeze(ann, "2027-08-01", "2027-09-14").int_at("id")
+
+    expect bo.delete("/me/freezes/{first}").status() == 404
+    expect bo.delete("/freezes/{first}").status() == 403
+    expect ann.delete("/me/freezes/{first}").status() == 204
+    expect staff().delete("/freezes/{second}").status() == 204
+    expect staff().delete("/freezes/{second}").status() == 404
+
+    expect ann.get("/me").body == before
+    expect freeze(ann, "2027-04-01", "2027-06-29").int_at("days") == 90
+  })
+}
+
+test "a freeze can be canceled until the day that it starts" {
+  with_server(() => {
+    ann = join("ann")
+    first = freeze(ann, "2027-03-02", "2027-03-02").int_at("id")
+    second = freeze(ann, "2027-03-03", "2027-03-03").int_at("id")
+
+    move_clock(24h)
+    expect staff().delete("/freezes/{first}").text_at("code") == "started"
+    expect sign_in("ann").delete("/me/freezes/{first}").text_at("code") == "started"
+    expect staff().delete("/freezes/{second}").status() == 204
+  })
+}
+
+test "a cancellation and a request that needs its days can't both succeed" {
+  with_server(() => {
+    ann = join("ann", "2027-04-01", "2027-04-30")
+    id = freeze(ann, "2027-04-11", "2027-04-20").int_at("id")
+    (canceled, booked) = simulate(
+      only: [],
+      () => tasks.all(
+        () => staff().delete("/freezes/{id}"),
+        () => freeze(ann, "2027-05-05", "2027-05-06"),
+      ),
+    )
+
+    ends_on = ann.get("/me").text_at("ends_on")
+    if canceled.status() == 204 {
+      expect booked.text_at("code") == "outside_term" and ends_on == "2027-04-30"
+    } else {
+      expect canceled.text_at("code") == "later_freeze" and ends_on == "2027-05-12"
+    }
   })
 }

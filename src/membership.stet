@@ -66,6 +66,26 @@ pub fn Membership.request(edit self, wanted: Freeze, today: Day) {
   @reschedule()
 }
 
+// ## Canceling a freeze
+
+// `later_freeze` means that another freeze lies in the days that this one added to the term.
+pub type CantCancel = unknown | started | later_freeze
+
+pub fn Membership.cancel(edit self, id: Int, today: Day) {
+  freeze = @freezes.get(id) else fail CantCancel.unknown
+  if freeze.starts_on <= today { fail CantCancel.started }
+
+  new_end = @term.ends_on.number - freeze.days()
+  if any other_id, other in @freezes { other_id != id and other.ends_on.number >= new_end } {
+    fail CantCancel.later_freeze
+  }
+
+  _ = @freezes.swap_remove(id)
+  @reschedule()
+}
+
+// ## After either change
+
 // Every date is worked out from its original, so the order of the changes makes no difference.
 fn Membership.reschedule(edit self) {
   @term.ends_on = @term.original_ends_on.plus(calendar.total_days(@freezes))

@@ -84,3 +84,31 @@ test "an offer stops short of the next freeze" {
     == :overlaps(freeze("2027-04-01", "2027-04-05"))
   expect ann.refusal(freeze("2027-04-07", "2027-04-09"), today) == :overlaps(none)
 }
+
+// Returns the new freeze's key.
+fn Membership.book(edit self, starts_on: Str, ends_on: Str) -> Int {
+  @request(freeze(starts_on, ends_on), today)
+  maps.last_key(@freezes)
+}
+
+test "canceling a freeze leaves the dates as if it had never been booked" {
+  var ann = membership("2027-04-10", "2027-06-30")
+  _ = ann.book("2027-05-12", "2027-05-20")
+  before = ann
+  id = ann.book("2027-05-05", "2027-05-07")
+  ann.cancel(id, today)
+  expect ann == before
+  expect ann.cancel(id, today) fails :unknown
+}
+
+test "a freeze can't be canceled while a later one lies in the days that it added" {
+  var ann = membership("2027-04-01", "2027-04-30")
+  first = ann.book("2027-04-11", "2027-04-20")
+  on_last_day = ann.book("2027-04-30", "2027-04-30")
+  beyond = ann.book("2027-05-02", "2027-05-02")
+  expect ann.cancel(first, today) fails :later_freeze
+
+  ann.cancel(beyond, today)
+  ann.cancel(first, today)
+  expect ann.freezes.keys() == [on_last_day] and ann.is_valid()
+}
