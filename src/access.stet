@@ -12,6 +12,7 @@ import server/owned
 import server/row_ids { Id }
 import server/tables
 import server/verbs
+import ./calendar { Freeze }
 import ./email { Email }
 
 // ## Callers
@@ -124,4 +125,13 @@ pub fn member_with_freeze(_staff: Staff<Text>, edit tx: Tx, id: Int) -> Owner? {
 
 pub fn all_members(staff: Staff<Text>) -> sql.Writable<Members, sql.Everyone> {
   Members.whole().for_staff(staff)
+}
+
+pub data FreezeOfMember is Row { id: Int, member_id: Int, name: Text, email: Email, freeze: Freeze }
+
+pub fn all_freezes(staff: Staff<Text>) -> sql.Rows<FreezeOfMember> {
+  """
+    select freeze_period.id, member_id, name, email, freeze_period.starts_on, freeze_period.ends_on
+    from {Freezes.whole().for_staff(staff)} join {all_members(staff)} on member.id = member_id
+    """
 }

@@ -62,5 +62,6 @@ pub Migrations is db.Schema {
         create index freeze_by_member on freeze_period (member_id, id)
         """,
     ),
+    db.step("index_freeze_starts", "create index freeze_by_start on freeze_period (starts_on, id)"),
   ]
 }

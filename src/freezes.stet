@@ -3,20 +3,24 @@ import error
 import json { Json }
 import maps
 import settings
+import sql { Row }
 import zone { Zone }
 import server/auth { Owner }
-import server/db { Tx }
+import server/db { Page, Tx }
 import server/http { Reply, Staff }
+import server/owned
 import server/verbs { Verbs }
 import ./access { Member }
 import ./calendar { Freeze }
 import ./day { Day }
+import ./email { Email }
 import ./membership { CantCancel, Refusal }
 import ./memberships
 
 pub fn add_routes(edit router: http.Router<Text>) {
   router.change("POST /me/freezes", request_freeze)
   router.change("DELETE /me/freezes/:id", cancel_own)
+  router.read("GET /freezes", list_upcoming)
   router.change("DELETE /freezes/:id", cancel_as_staff)
 }
 
@@ -90,6 +94,23 @@ table wording(refusal: Refusal) -> (Literal, Literal) {
   :outside_term  => ("outside_term", "a freeze has to start within your term")
   :overlaps(_)   => ("overlaps", "some of those days are already frozen")
   :over_limit(_) => ("over_limit", "that would make more than 90 frozen days in 365")
+}
+
+// ## Listing
+
+data Upcoming is Json, Row {
+  id: Int,
+  member_id: Int,
+  name: Text,
+  email: Email,
+  starts_on: Day,
+  ends_on: Day,
+}
+
+// Lists the freezes that haven't started, soonest first.
+fn list_upcoming(staff: Staff<Text>, paging: owned.Wanted<100>) -> Page<Upcoming> {
+  upcoming = access.all_freezes(staff).where("starts_on > {today()}")
+  db.page<Upcoming>(upcoming, "starts_on, id", paging.page())
 }
 
 // ## Canceling

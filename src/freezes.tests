@@ -148,3 +148,31 @@ test "a cancellation and a request that needs its days can't both succeed" {
     }
   })
 }
+
+test "staff list the freezes that haven't started, soonest first" {
+  with_server(() => {
+    (ann, bo) = (join("ann"), join("bo"))
+    _ = freeze(ann, "2027-06-01", "2027-06-02")
+    _ = freeze(bo, "2027-06-01", "2027-06-09")
+    _ = freeze(bo, "2027-03-03", "2027-03-04")
+    _ = freeze(ann, "2027-03-02", "2027-03-20")
+    expect ann.get("/freezes").status() == 403
+    expect staff().get("/freezes").int_at("items.size") == 4
+
+    move_clock(24h)
+    page = staff().get("/freezes?limit=2")
+    expect page.json_at("items.0")
+      == json.object()
+        .put("id", 3)
+        .put("member_id", 2)
+        .put("name", "bo")
+        .put("email", "bo@example.com")
+        .put("starts_on", "2027-03-03")
+        .put("ends_on", "2027-03-04")
+        .finish()
+    expect page.int_at("items.1.id") == 1
+
+    rest = staff().get("/freezes?after={page.text_at("next")}")
+    expect rest.int_at("items.size") == 1 and rest.int_at("items.0.id") == 2
+  })
+}
