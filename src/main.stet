@@ -16,12 +16,14 @@ import ./access { Role }
 import ./database
 import ./freezes
 import ./members
+import ./report
 import ./sessions
 
 fn add_routes(edit router: http.Router<Text>) {
   members.add_routes(edit router)
   sessions.add_routes(edit router)
   freezes.add_routes(edit router)
+  report.add_routes(edit router)
   router.health("/healthz", () => true)
 }
 
