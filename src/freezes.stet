@@ -18,10 +18,15 @@ import ./membership { CantCancel, Refusal }
 import ./memberships
 
 pub fn add_routes(edit router: http.Router<Text>) {
-  router.change("POST /me/freezes", request_freeze)
-  router.change("DELETE /me/freezes/:id", cancel_own)
   router.read("GET /freezes", list_upcoming)
-  router.change("DELETE /freezes/:id", cancel_as_staff)
+
+  // The largest membership takes about 50 ms to change, which a slow machine could stretch past the
+  // usual limit.
+  router.with(http.Options { cpu: 2s }, changes => {
+    changes.change("POST /me/freezes", request_freeze)
+    changes.change("DELETE /me/freezes/:id", cancel_own)
+    changes.change("DELETE /freezes/:id", cancel_as_staff)
+  })
 }
 
 // The date at the gym.

@@ -99,7 +99,7 @@ pub fn Membership.is_valid(self) -> Bool {
   @term.ends_on.number == @term.original_ends_on.number + calendar.total_days(@freezes)
     and are_within(@freezes, @term)
     and are_apart(@freezes)
-    and are_under_limit(@freezes, @term)
+    and are_under_limit(@freezes)
     and are_in_order(@bills)
     and are_moved(@bills, @freezes)
 }
@@ -117,10 +117,12 @@ fn are_apart(freezes: Calendar) -> Bool {
   }
 }
 
-// No other window has a day of the term in it.
-fn are_under_limit(freezes: Calendar, term: Term) -> Bool {
-  every first in term.starts_on.number - window_days + 1..=term.ends_on.number {
-    calendar.frozen_within(freezes, first, first + window_days - 1) <= max_frozen_days
+// A window that starts on any other day loses nothing by starting a day later.
+fn are_under_limit(freezes: Calendar) -> Bool {
+  every _, freeze in freezes {
+    every first in freeze.starts_on.number..=freeze.ends_on.number {
+      calendar.frozen_within(freezes, first, first + window_days - 1) <= max_frozen_days
+    }
   }
 }
 

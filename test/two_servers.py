@@ -1,0 +1,102 @@
+#!/usr/bin/env python3
+"""Runs two copies of the built server on one database. They race for a member's last days, and
+then fill the longest term with as many frozen days as it can hold."""
+import csv, json, os, re, subprocess, time, urllib.error, urllib.request
+from concurrent.futures import ThreadPoolExecutor
+from datetime import date, timedelta
+
+STAFF = "the-staff-token-for-this-script"
+PORTS = [int(os.environ["PORT"]), int(os.environ["PORT"]) + 1]
+FREEZE_DAYS = int(os.environ.get("FREEZE_DAYS", 10))
+START = date(date.today().year + 2, 1, 1)
+
+
+def call(method, path, token="", body=None, port=PORTS[0]):
+    headers = {"content-type": "application/json"}
+    if token:
+        headers["authorization"] = f"Bearer {token}"
+    data = None if body is None else json.dumps(body, default=str).encode()
+    request = urllib.request.Request(f"http://127.0.0.1:{port}{path}", data, headers, method=method)
+    try:
+        reply = urllib.request.urlopen(request, timeout=60)
+    except urllib.error.HTTPError as refusal:
+        reply = refusal
+    text = reply.read().decode("utf-8-sig")
+    return reply.status, json.loads(text) if text.startswith("{") else text
+
+
+def wait_for(find):
+    for _ in range(600):
+        try:
+            if found := find():
+                return found
+        except OSError:
+            pass
+        time.sleep(0.1)
+    raise TimeoutError(open("log").read())
+
+
+def mailed_codes():
+    return re.findall(r"Your code is ([\w-]+)", open("log").read())
+
+
+def join(email, ends_on):
+    member = {"name": "é" * 200, "email": email, "starts_on": START, "ends_on": ends_on}
+    assert call("POST", "/members", STAFF, member)[0] == 201
+    earlier = len(mailed_codes())
+    assert call("POST", "/codes", body={"email": email})[0] == 202
+    code = wait_for(lambda: mailed_codes()[earlier:])[0]
+    return call("POST", "/sessions", body={"email": email, "code": code})[1]["token"]
+
+
+def freeze(token, offset, days, port=PORTS[0]):
+    first = START + timedelta(offset)
+    wanted = {"starts_on": first, "ends_on": first + timedelta(days - 1)}
+    return call("POST", "/me/freezes", token, wanted, port)
+
+
+def race():
+    token = join("ann@example.com", START + timedelta(364))
+    with ThreadPoolExecutor(8) as pool:
+        replies = list(pool.map(lambda i: freeze(token, 40 * i, 30, PORTS[i % 2]), range(8)))
+    assert sorted(status for status, _ in replies) == [201] * 3 + [409] * 5, replies
+    assert call("GET", "/me", token)[1]["ends_on"] == str(START + timedelta(364 + 90))
+
+
+def fill_longest_term():
+    original_end = date(START.year + 10, 1, 1) - timedelta(1)
+    token = join("bo@example.com", original_end)
+
+    # Short freezes that touch are the slowest to move a billing date past.
+    offsets = [365 * year + day for year in range(14) for day in range(90)]
+    for offset in offsets[::FREEZE_DAYS]:
+        status, booked = freeze(token, offset, FREEZE_DAYS)
+        assert status == 201, booked
+    assert freeze(token, 200, 1)[1]["code"] == "over_limit"
+    assert call("DELETE", f"/freezes/{booked['id']}", STAFF)[0] == 204
+
+    me = call("GET", "/me", token)[1]
+    frozen = {str(START + timedelta(offset)) for offset in offsets[:-FREEZE_DAYS]}
+    bills = me["billing_dates"]
+    assert me["ends_on"] == str(original_end + timedelta(len(frozen)))
+    assert len(bills) == 120 and bills == sorted(set(bills)) and frozen.isdisjoint(bills)
+
+    sheet = call("GET", f"/freezes.csv?month={START.year + 5}-01", STAFF)[1]
+    assert sum(int(row["days_in_month"]) for row in csv.DictReader(sheet.splitlines())) == 31
+
+
+env = {**os.environ, "STAFF_TOKEN": STAFF, "SMTP": "log", "MAIL_FROM": "desk@gym.example"}
+log = open("log", "a")
+servers = [
+    subprocess.Popen([os.environ["PROGRAM"]], env={**env, "PORT": str(port)}, stdout=log, stderr=log)
+    for port in PORTS
+]
+try:
+    for port in PORTS:
+        wait_for(lambda: call("GET", "/healthz", port=port)[0] == 200)
+    race()
+    fill_longest_term()
+finally:
+    for server in servers:
+        server.terminate()
+        server.wait()
