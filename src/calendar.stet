@@ -22,6 +22,8 @@ pub fn Freeze.overlaps(self, other: Freeze) -> Bool {
 
 // Counts its days from `first` to `last`, including both.
 pub fn Freeze.days_within(self, first: Int, last: Int) -> Int {
+  claim result == shared_days(@starts_on.number, @ends_on.number, first, last)
+
   (from, to) = (max(@starts_on.number, first), min(@ends_on.number, last))
   if from <= to { to - from + 1 } else { 0 }
 }
@@ -53,16 +55,31 @@ pub fn moved(freezes: Calendar, original: Day) -> Day {
 // ## The limit
 
 pub fn frozen_within(freezes: Calendar, first: Int, last: Int) -> i128 {
+  claim result == frozen_total(freezes, first, last)
+
   maps.sum(freezes, freeze => freeze.days_within(first, last))
 }
 
 // Returns how many days a new freeze from `start` may last, which is 0 if none fits.
 pub fn longest_from(freezes: Calendar, start: Day) -> Int {
+  claim if is_under_limit(freezes) {
+    every days: Int {
+      days < 1 or (days <= result) == fits(freezes, start.number, days)
+    }
+  }
+
+  prove every days: Int {
+    days <= 90 or not window_has_room(freezes, start.number, start.number, days)
+  }
+
   min(days_until_frozen(freezes, start), days_until_limit(freezes, start))
 }
 
 // It looks no further than the longest freeze could reach.
 fn days_until_frozen(freezes: Calendar, start: Day) -> Int {
+  claim 0 <= result <= 90
+  claim every days in 1..=90 { (days <= result) == is_free(freezes, start.number, days) }
+
   var days = max_frozen_days
   for _, freeze in freezes {
     if start <= freeze.ends_on {
@@ -76,8 +93,27 @@ fn days_until_frozen(freezes: Calendar, start: Day) -> Int {
 // Freezes that are booked for later count too, so this tries each window that the new one could
 // touch, and not just the year before it.
 fn days_until_limit(freezes: Calendar, start: Day) -> Int {
+  claim result <= 90
+  claim every first: Int {
+    not is_under_limit(freezes)
+      or result < 1
+      or window_has_room(freezes, first, start.number, result)
+  }
+
+  claim result == 90 or any first: Int {
+    not window_has_room(freezes, first, start.number, result + 1)
+  }
+
   var days = max_frozen_days
   for first in start.number - window_days + 1..start.number + max_frozen_days {
+    invariant days <= 90
+    invariant every done in start.number - 364..first {
+      not is_under_limit(freezes) or window_has_room(freezes, done, start.number, days)
+    }
+
+    invariant days == 90
+      or any done: Int { not window_has_room(freezes, done, start.number, days + 1) }
+
     last = first + window_days - 1
     room = max_frozen_days - Int(frozen_within(freezes, first, last))
 
@@ -88,4 +124,38 @@ fn days_until_limit(freezes: Calendar, start: Day) -> Int {
   }
 
   days
+}
+
+// ## Terms for claims
+// These have SPEC.md's numbers written out, so that they don't follow a slip in the constants.
+
+pub spec fn shared_days(from: Int, to: Int, first: Int, last: Int) -> Int {
+  max(min(to, last) - max(from, first) + 1, 0)
+}
+
+pub spec fn frozen_total(freezes: Calendar, first: Int, last: Int) -> Int {
+  freezes.values()
+    .sum(freeze => shared_days(freeze.starts_on.number, freeze.ends_on.number, first, last))
+}
+
+pub spec fn is_under_limit(freezes: Calendar) -> Bool {
+  every first: Int { frozen_total(freezes, first, first + 364) <= 90 }
+}
+
+pub spec fn is_free(freezes: Calendar, start: Int, days: Int) -> Bool {
+  every _, freeze in freezes {
+    freeze.ends_on.number < start or start + days <= freeze.starts_on.number
+  }
+}
+
+pub spec fn window_has_room(freezes: Calendar, first: Int, start: Int, days: Int) -> Bool {
+  frozen_total(freezes, first, first + 364)
+      + shared_days(start, start + days - 1, first, first + 364)
+    <= 90
+}
+
+// Whether a new freeze of this many days, from `start`, overlaps no other and keeps to the limit.
+pub spec fn fits(freezes: Calendar, start: Int, days: Int) -> Bool {
+  is_free(freezes, start, days)
+    and every first: Int { window_has_room(freezes, first, start, days) }
 }
