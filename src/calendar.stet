@@ -38,14 +38,25 @@ pub fn total_days(freezes: Calendar) -> i128 { maps.sum(freezes, freeze => freez
 
 // Adds up the whole of each freeze that starts on or before `day`.
 pub fn days_begun_by(freezes: Calendar, day: Int) -> i128 {
+  claim result == begun_total(freezes.values(), day)
+
   maps.sum(freezes, freeze => if freeze.starts_on.number <= day { freeze.days() } else { 0 })
 }
 
 // Returns the day that the freezes move `original` to. Moving past one freeze may reach another,
 // so it goes on until no more are reached.
 pub fn moved(freezes: Calendar, original: Day) -> Day {
+  claim is_moved_to(freezes, original.number, result.number)
+
   var day = original
   loop {
+    invariant original.number
+      <= day.number
+      <= original.number + begun_total(freezes.values(), day.number)
+    invariant every earlier: Int {
+      earlier >= day.number or earlier < original.number + begun_total(freezes.values(), earlier)
+    }
+
     next = original.plus(days_begun_by(freezes, day.number))
     if next == day { return day }
     day = next
@@ -158,4 +169,60 @@ pub spec fn window_has_room(freezes: Calendar, first: Int, start: Int, days: Int
 pub spec fn fits(freezes: Calendar, start: Int, days: Int) -> Bool {
   is_free(freezes, start, days)
     and every first: Int { window_has_room(freezes, first, start, days) }
+}
+
+pub spec fn begun_total(freezes: [Freeze], day: Int) -> Int {
+  freezes.sum(freeze => if freeze.starts_on.number <= day {
+    freeze.ends_on.number - freeze.starts_on.number + 1
+  } else {
+    0
+  })
+}
+
+// Whether `day` is the first that's `original` plus the freezes that have begun by then.
+pub spec fn is_moved_to(freezes: Calendar, original: Int, day: Int) -> Bool {
+  day == original + begun_total(freezes.values(), day) and every earlier: Int {
+    earlier >= day or earlier < original + begun_total(freezes.values(), earlier)
+  }
+}
+
+// ## Lemmas
+
+proof fn begun_total_grows(freezes: [Freeze], earlier: Int, later: Int) {
+  about begun_total(freezes, earlier), begun_total(freezes, later)
+  claim if earlier <= later {
+    0 <= begun_total(freezes, earlier) <= begun_total(freezes, later)
+  }
+}
+
+proof fn begun_total_jumps(freezes: [Freeze], freeze: Freeze, day: Int) {
+  require freezes.has(freeze), freeze.starts_on.number <= day
+  claim begun_total(freezes, freeze.starts_on.number - 1) + freeze.days()
+    <= begun_total(freezes, day)
+}
+
+// If the day were frozen, the day before that freeze would have come too late already.
+pub proof fn moved_day_is_not_frozen(freezes: Calendar, original: Int, day: Int) {
+  require is_moved_to(freezes, original, day)
+  claim every _, freeze in freezes {
+    not (freeze.starts_on.number <= day <= freeze.ends_on.number)
+  }
+
+  prove every _, freeze in freezes {
+    not (freeze.starts_on.number <= day <= freeze.ends_on.number)
+  } by {
+    if freeze.starts_on.number <= day { begun_total_jumps(freezes.values(), freeze, day) }
+  }
+}
+
+pub proof fn moved_days_keep_their_order(
+  freezes: Calendar,
+  a: Int,
+  moved_a: Int,
+  b: Int,
+  moved_b: Int,
+) {
+  require is_moved_to(freezes, a, moved_a), is_moved_to(freezes, b, moved_b)
+  claim if a < b { moved_a < moved_b }
+  claim if a == b { moved_a == moved_b }
 }
