@@ -16,8 +16,12 @@ import ./access { Role }
 import ./database
 import ./freezes
 import ./members
+import ./memberships
 import ./report
 import ./sessions
+
+// Only these write to the database, so a new route has to change a membership through its rules.
+claim never uses Db.write except [memberships.update, members.enroll, sessions.confirm_code]
 
 fn add_routes(edit router: http.Router<Text>) {
   members.add_routes(edit router)

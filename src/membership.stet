@@ -16,13 +16,28 @@ pub data Membership { term: Term, bills: Map<Int, Bill> = Map(), freezes: Calend
 
 // Returns a membership that's billed on its first day, and monthly from then to its last.
 pub fn Membership.new(starts_on: Date, ends_on: Date) -> Membership {
+  claim is_sound(result) and result.freezes.is_empty()
+  claim result.term.starts_on == Day.of(starts_on) and result.term.ends_on == Day.of(ends_on)
+
   last_day = Day.of(ends_on)
   term = Term { starts_on: Day.of(starts_on), original_ends_on: last_day, ends_on: last_day }
 
   // Each date is counted from the start, so that a short month doesn't pull the later ones forward.
   var bills = Map<Int, Bill>()
   while starts_on.plus_months(bills.size) is some(date) and date <= ends_on {
+    invariant every number, bill in bills {
+      1 <= number <= bills.size
+        and bill.due_on == bill.original_on
+        and is_months_after(starts_on, number - 1, bill.original_on)
+    }
+
     bills[bills.size + 1] = Bill { original_on: Day.of(date), due_on: Day.of(date) }
+  }
+
+  prove every number, bill in bills {
+    every later_number, later in bills {
+      later_number <= number or bill.original_on < later.original_on
+    }
   }
 
   Membership { term, bills }
@@ -44,6 +59,10 @@ pub fn Refusal.offer(self) -> Freeze? {
 
 // A freeze may run past the term's last day, since it moves that day too.
 pub fn Membership.refusal(self, wanted: Freeze, today: Day) -> Refusal? {
+  claim if is_sound(self) {
+    (result is none) == may_freeze(self, wanted.starts_on, wanted.days(), today)
+  }
+
   if wanted.starts_on <= today { return :too_soon }
   if not (@term.starts_on <= wanted.starts_on <= @term.ends_on) { return :outside_term }
 
@@ -61,6 +80,16 @@ pub fn Membership.refusal(self, wanted: Freeze, today: Day) -> Refusal? {
 }
 
 pub fn Membership.request(edit self, wanted: Freeze, today: Day) {
+  claim if (old self).refusal(wanted, today) is some(refusal) {
+    fails Refusal(given) and given == refusal
+  } else {
+    succeeds
+  }
+
+  claim if succeeds { @freezes.values() == (old @freezes).values() + [wanted] }
+  claim if succeeds and is_sound(old self) { is_sound(self) }
+  claim if succeeds and is_sound(old self) { keeps_past(old self, self, today) }
+
   if @refusal(wanted, today) is some(refusal) { fail refusal }
   maps.add(edit @freezes, wanted)
   @reschedule()
@@ -72,6 +101,14 @@ pub fn Membership.request(edit self, wanted: Freeze, today: Day) {
 pub type CantCancel = unknown | started | later_freeze
 
 pub fn Membership.cancel(edit self, id: Int, today: Day) {
+  claim if succeeds { not @freezes.has(id) }
+  claim every other: Int {
+    other == id or @freezes.get(other) == (old @freezes).get(other)
+  }
+
+  claim if succeeds and is_sound(old self) { is_sound(self) }
+  claim if succeeds and is_sound(old self) { keeps_past(old self, self, today) }
+
   freeze = @freezes.get(id) else fail CantCancel.unknown
   if freeze.starts_on <= today { fail CantCancel.started }
 
@@ -88,6 +125,12 @@ pub fn Membership.cancel(edit self, id: Int, today: Day) {
 
 // Every date is worked out from its original, so the order of the changes makes no difference.
 fn Membership.reschedule(edit self) {
+  claim identical(@freezes, old @freezes) and keeps_originals(old self, self)
+  claim @term.ends_on.number == @term.original_ends_on.number + calendar.total_days(@freezes)
+  claim every _, bill in @bills {
+    calendar.is_moved_to(@freezes, bill.original_on.number, bill.due_on.number)
+  }
+
   @term.ends_on = @term.original_ends_on.plus(calendar.total_days(@freezes))
   for _, edit bill in @bills { bill.due_on = calendar.moved(@freezes, bill.original_on) }
 }
@@ -140,5 +183,69 @@ fn are_moved(bills: Map<Int, Bill>, freezes: Calendar) -> Bool {
     not calendar.is_frozen(freezes, bill.due_on.number)
       and bill.due_on.number
         == bill.original_on.number + calendar.days_begun_by(freezes, bill.due_on.number)
+  }
+}
+
+// ## Terms for claims
+
+// A new membership is sound, and each change keeps it so.
+pub spec fn is_sound(membership: Membership) -> Bool {
+  Membership { term, bills, freezes } = membership
+  term.ends_on.number == term.original_ends_on.number + calendar.total_days(freezes)
+    and are_within(freezes, term)
+    and are_apart(freezes)
+    and calendar.is_under_limit(freezes)
+    and every number, bill in bills {
+      calendar.is_moved_to(freezes, bill.original_on.number, bill.due_on.number)
+        and every later_number, later in bills {
+          later_number <= number or bill.original_on < later.original_on
+        }
+    }
+}
+
+pub spec fn may_freeze(membership: Membership, start: Day, days: Int, today: Day) -> Bool {
+  today < start
+    and membership.term.starts_on <= start <= membership.term.ends_on
+    and calendar.fits(membership.freezes, start.number, days)
+}
+
+// No bill is added or dropped, and the dates that were agreed at the start stay on record.
+pub spec fn keeps_originals(was: Membership, now: Membership) -> Bool {
+  now.term.starts_on == was.term.starts_on
+    and now.term.original_ends_on == was.term.original_ends_on
+    and every number: Int {
+      now.bills.get(number)?.original_on == was.bills.get(number)?.original_on
+    }
+}
+
+// Nothing that's on or before `today` is added, removed or moved.
+pub spec fn keeps_past(was: Membership, now: Membership, today: Day) -> Bool {
+  keeps_originals(was, now)
+    and (every id, freeze in was.freezes {
+      today < freeze.starts_on or now.freezes.get(id) == freeze
+    })
+    and (every id, freeze in now.freezes {
+      today < freeze.starts_on or was.freezes.get(id) == freeze
+    })
+    and (every number, bill in was.bills { today < bill.due_on or now.bills.get(number) == bill })
+    and (every number, bill in now.bills { today < bill.due_on or was.bills.get(number) == bill })
+}
+
+spec fn is_months_after(start: Date, months: Int, day: Day) -> Bool {
+  -120_000 <= months <= 120_000 and start.plus_months(months) is some(date) and day == Day.of(date)
+}
+
+proof fn months_are_in_order(start: Date, months: Int, day: Day, more: Int, later: Day) {
+  about is_months_after(start, months, day), is_months_after(start, more, later)
+  claim if is_months_after(start, months, day)
+      and is_months_after(start, more, later)
+      and months < more {
+    day < later
+  }
+
+  if is_months_after(start, months, day) and is_months_after(start, more, later) {
+    if start.plus_months(months) is some(a) and start.plus_months(more) is some(b) {
+      time.epoch_day_is_monotonic(a, b)
+    }
   }
 }

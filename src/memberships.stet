@@ -7,7 +7,7 @@ import server/db_group
 import ./access
 import ./calendar { Freeze }
 import ./day { Day }
-import ./membership { Bill, Membership, Term }
+import ./membership { Bill, Membership, Term, is_sound, keeps_past }
 
 fn list_tables(edit membership: Membership, edit tables: db_group.Tables) {
   tables.required_row("member (id)", edit membership.term)
@@ -31,6 +31,8 @@ const unloaded = Membership {
 
 // Saves the membership of a member whose own row has just been added.
 pub fn create(edit tx: Tx, member: Owner, new: Membership) {
+  proved require is_sound(new)
+
   _ = db_group.update(edit tx, key(member), unloaded, list_tables, Membership.is_valid, stored => {
     stored = new
   })
@@ -49,10 +51,22 @@ pub fn update<E>(
     unloaded,
     list_tables,
     Membership.is_valid,
-    stored => { change(edit stored, today) },
+    stored => { keep_rules(edit stored, today, change) },
   )
 
   saved
+}
+
+// These claims are proved for each change that the program makes, including any that's added later.
+fn keep_rules<E>(
+  edit stored: Membership,
+  today: Day,
+  change: pure fn(edit Membership, Day) fails E,
+) {
+  claim if succeeds and is_sound(old stored) { is_sound(stored) }
+  claim if succeeds and is_sound(old stored) { keeps_past(old stored, stored, today) }
+
+  change(edit stored, today)
 }
 
 data NumberedBill is Row { number: Int, bill: Bill }
