@@ -1,4 +1,6 @@
 // One member's term, billing dates and freezes, and the rules about them.
+part guarantees
+
 import maps
 import sql { Row }
 import time { Date }
@@ -61,6 +63,15 @@ pub fn Refusal.offer(self) -> Freeze? {
 pub fn Membership.refusal(self, wanted: Freeze, today: Day) -> Refusal? {
   claim if is_sound(self) {
     (result is none) == may_freeze(self, wanted.starts_on, wanted.days(), today)
+  }
+
+  claim if is_sound(self) and result is some(refusal) {
+    match refusal.offer() {
+      some(offer) => offer.starts_on == wanted.starts_on
+        and offer.ends_on < wanted.ends_on
+        and is_longest(self, offer.starts_on, offer.days(), today)
+      none => is_longest(self, wanted.starts_on, 0, today)
+    }
   }
 
   if wanted.starts_on <= today { return :too_soon }
@@ -207,6 +218,12 @@ pub spec fn may_freeze(membership: Membership, start: Day, days: Int, today: Day
   today < start
     and membership.term.starts_on <= start <= membership.term.ends_on
     and calendar.fits(membership.freezes, start.number, days)
+}
+
+spec fn is_longest(membership: Membership, start: Day, longest: Int, today: Day) -> Bool {
+  every days: Int {
+    days < 1 or may_freeze(membership, start, days, today) == (days <= longest)
+  }
 }
 
 // No bill is added or dropped, and the dates that were agreed at the start stay on record.

@@ -1,0 +1,135 @@
+// What SPEC.md promises, in its own terms, for any sound membership. Frozen days are counted here
+// one at a time, so a slip in the code's arithmetic on ranges can't carry over.
+part of membership
+
+spec fn is_frozen_day(freezes: [Freeze], day: Int) -> Bool {
+  any freeze in freezes { freeze.starts_on.number <= day <= freeze.ends_on.number }
+}
+
+// Counts from `first` up to, but not including, `end`.
+spec fn count_frozen(freezes: [Freeze], first: Int, end: Int) -> Int {
+  range_list(first, end).count(day => is_frozen_day(freezes, day))
+}
+
+pub proof fn at_most_ninety_in_any_year(membership: Membership, first: Int) {
+  require is_sound(membership)
+  claim count_frozen(membership.freezes.values(), first, first + 365) <= 90
+
+  counts_agree(membership.freezes, first, first + 365)
+}
+
+pub proof fn term_grows_by_its_frozen_days(membership: Membership) {
+  require is_sound(membership)
+  claim membership.term.ends_on.number
+    == membership.term.original_ends_on.number + count_frozen(
+      membership.freezes.values(),
+      membership.term.starts_on.number,
+      membership.term.ends_on.number,
+    )
+
+  counts_agree(membership.freezes, membership.term.starts_on.number, membership.term.ends_on.number)
+}
+
+pub proof fn bills_increase(membership: Membership, number: Int, later: Int) {
+  require is_sound(membership), membership.bills.has(number), membership.bills.has(later)
+  claim if number < later {
+    membership.bills[number].due_on < membership.bills[later].due_on
+  }
+
+  (a, b) = (membership.bills[number], membership.bills[later])
+  calendar.moved_days_keep_their_order(
+    membership.freezes, a.original_on.number, a.due_on.number, b.original_on.number,
+    b.due_on.number,
+  )
+}
+
+// Nobody is billed while they're frozen, or pays for a frozen day.
+pub proof fn bill_skips_frozen_days(membership: Membership, bill: Bill) {
+  require is_sound(membership), membership.bills.values().has(bill)
+  claim not is_frozen_day(membership.freezes.values(), bill.due_on.number)
+  claim bill.due_on.number
+    == bill.original_on.number + count_frozen(
+      membership.freezes.values(),
+      membership.term.starts_on.number,
+      bill.due_on.number,
+    )
+
+  calendar.moved_day_is_not_frozen(membership.freezes, bill.original_on.number, bill.due_on.number)
+  counts_agree(membership.freezes, membership.term.starts_on.number, bill.due_on.number)
+}
+
+// An offer is a shorter freeze from the same day, and would be accepted.
+pub proof fn offer_is_accepted(membership: Membership, wanted: Freeze, today: Day) {
+  require is_sound(membership)
+  claim if membership.refusal(wanted, today)?.offer() is some(offer) {
+    offer.starts_on == wanted.starts_on
+      and offer.ends_on < wanted.ends_on
+      and membership.refusal(offer, today) is none
+  }
+}
+
+// If any freeze from that day would be accepted, then a refusal offers one that's at least as long.
+pub proof fn offer_is_the_longest(
+  membership: Membership,
+  wanted: Freeze,
+  other: Freeze,
+  today: Day,
+) {
+  require is_sound(membership), other.starts_on == wanted.starts_on
+  claim if membership.refusal(other, today) is none
+      and membership.refusal(wanted, today) is some(refusal) {
+    refusal.offer() is some(offer) and other.ends_on <= offer.ends_on
+  }
+}
+
+// So the check on saving never turns down a change that the rules have accepted.
+pub proof fn sound_is_valid(membership: Membership) {
+  require is_sound(membership)
+  claim membership.is_valid()
+
+  prove every number, bill in membership.bills {
+    every later, _ in membership.bills {
+      later <= number or bill.due_on < membership.bills[later].due_on
+    }
+  } by {
+    bills_increase(membership, number, later)
+  }
+
+  prove every _, bill in membership.bills {
+    not calendar.is_frozen(membership.freezes, bill.due_on.number)
+  } by {
+    calendar.moved_day_is_not_frozen(
+      membership.freezes, bill.original_on.number, bill.due_on.number,
+    )
+  }
+}
+
+// ## Lemmas
+
+// Adding up the freezes' ranges counts each frozen day once, since no two of them overlap.
+proof fn counts_agree(freezes: Calendar, first: Int, end: Int) {
+  require are_apart(freezes)
+  decreases max(end - first, 0)
+  claim count_frozen(freezes.values(), first, end) == calendar.frozen_total(freezes, first, end - 1)
+
+  if first < end {
+    counts_agree(freezes, first, end - 1)
+    one_more_day(freezes.values(), first, end - 1)
+  }
+}
+
+proof fn one_more_day(freezes: [Freeze], first: Int, day: Int) {
+  require first <= day
+  require every i in 0..freezes.size {
+    every j in 0..i { not freezes[i].overlaps(freezes[j]) }
+  }
+
+  claim freezes.sum(
+    freeze => calendar.shared_days(freeze.starts_on.number, freeze.ends_on.number, first, day)
+  )
+    == freezes.sum(
+      freeze => calendar.shared_days(freeze.starts_on.number, freeze.ends_on.number, first, day - 1)
+    ) + Int(is_frozen_day(freezes, day))
+
+  if freezes.size > 0 { one_more_day(freezes[..freezes.size - 1], first, day) }
+}
