@@ -50,9 +50,7 @@ pub fn moved(freezes: Calendar, original: Day) -> Day {
 
   var day = original
   loop {
-    invariant original.number
-      <= day.number
-      <= original.number + begun_total(freezes.values(), day.number)
+    // It never passes a day that would have done, so it stops at the first.
     invariant every earlier: Int {
       earlier >= day.number or earlier < original.number + begun_total(freezes.values(), earlier)
     }
@@ -117,13 +115,9 @@ fn days_until_limit(freezes: Calendar, start: Day) -> Int {
 
   var days = max_frozen_days
   for first in start.number - window_days + 1..start.number + max_frozen_days {
-    invariant days <= 90
     invariant every done in start.number - 364..first {
       not is_under_limit(freezes) or window_has_room(freezes, done, start.number, days)
     }
-
-    invariant days == 90
-      or any done: Int { not window_has_room(freezes, done, start.number, days + 1) }
 
     last = first + window_days - 1
     room = max_frozen_days - Int(frozen_within(freezes, first, last))

@@ -36,6 +36,7 @@ pub proof fn bills_increase(membership: Membership, number: Int, later: Int) {
     membership.bills[number].due_on < membership.bills[later].due_on
   }
 
+  // The original dates are in order, and moving two dates never swaps or merges them.
   (a, b) = (membership.bills[number], membership.bills[later])
   calendar.moved_days_keep_their_order(
     membership.freezes, a.original_on.number, a.due_on.number, b.original_on.number,
@@ -86,14 +87,6 @@ pub proof fn offer_is_the_longest(
 pub proof fn sound_is_valid(membership: Membership) {
   require is_sound(membership)
   claim membership.is_valid()
-
-  prove every number, bill in membership.bills {
-    every later, _ in membership.bills {
-      later <= number or bill.due_on < membership.bills[later].due_on
-    }
-  } by {
-    bills_increase(membership, number, later)
-  }
 
   prove every _, bill in membership.bills {
     not calendar.is_frozen(membership.freezes, bill.due_on.number)

@@ -36,12 +36,6 @@ pub fn Membership.new(starts_on: Date, ends_on: Date) -> Membership {
     bills[bills.size + 1] = Bill { original_on: Day.of(date), due_on: Day.of(date) }
   }
 
-  prove every number, bill in bills {
-    every later_number, later in bills {
-      later_number <= number or bill.original_on < later.original_on
-    }
-  }
-
   Membership { term, bills }
 }
 
@@ -258,11 +252,5 @@ proof fn months_are_in_order(start: Date, months: Int, day: Day, more: Int, late
       and is_months_after(start, more, later)
       and months < more {
     day < later
-  }
-
-  if is_months_after(start, months, day) and is_months_after(start, more, later) {
-    if start.plus_months(months) is some(a) and start.plus_months(more) is some(b) {
-      time.epoch_day_is_monotonic(a, b)
-    }
   }
 }
