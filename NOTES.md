@@ -26,3 +26,22 @@
 6. Only I can request a freeze for me, once I've shown that the address is mine. Only I and the
    staff can see or cancel it.
 7. The accountant's sheets count each frozen day once, in the month that it falls in.
+
+## Other rules
+- A term includes its first and last days, lasts at most ten years before freezes, and has both dates
+  in the years 1900 to 2999.
+- A member is billed on the term's first day, and then on that day of each month, or on the last day
+  of a month that's too short. The service keeps those dates, and takes no payments.
+- A billing date on a freeze's first day counts as later, and moves.
+- A freeze has to start within the term as it now stands, and may run past its end. Freezes may
+  touch, but not overlap.
+- Freezes that are booked for later count toward the limit, as past ones do.
+- A freeze has started once it's its first day at the gym. It can't be shortened after that.
+- A canceled freeze is deleted, so it's in no list or sheet. The member isn't mailed about it.
+- A month's sheet has every freeze with a day in that month, whether or not it has started, and
+  gives both its whole length and its days in the month.
+- Addresses are ASCII, and their case is ignored.
+- A code lasts an hour, and using it ends the address's other codes. An address is mailed at most
+  five an hour. Asking for one gets the same reply whether or not the address is a member's.
+- A token lasts 24 hours, and a member's new token ends their last one.
+- The staff share one token, and can't request a freeze for a member.
