@@ -40,8 +40,9 @@
 - A canceled freeze is deleted, so it's in no list or sheet. The member isn't mailed about it.
 - A month's sheet has every freeze with a day in that month, whether or not it has started, and
   gives both its whole length and its days in the month.
-- Addresses are ASCII, and their case is ignored.
-- A code lasts an hour, and using it ends the address's other codes. An address is mailed at most
-  five an hour. Asking for one gets the same reply whether or not the address is a member's.
+- An address is ASCII, and has a dot in its domain. Its case is ignored.
+- A code lasts an hour, and using it ends the address's other codes. Each server mails an address
+  about five an hour at most. Asking for one gets the same reply whether or not the address is a
+  member's.
 - A token lasts 24 hours, and a member's new token ends their last one.
 - The staff share one token, and can't request a freeze for a member.

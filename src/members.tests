@@ -41,3 +41,12 @@ test "staff find a member, with their term and billing dates" {
     expect staff().get("/members/{id + 1}").status() == 404
   })
 }
+
+test "an address that can't be sent a code isn't enrolled" {
+  with_server(() => {
+    for domain in ["gmail", "[1.2.3.4]"] {
+      refused = staff().post("/members", new_member("ann").replace("example.com", domain))
+      expect refused.status() == 400 and refused.text_at("field") == "email"
+    }
+  })
+}
