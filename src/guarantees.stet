@@ -83,6 +83,28 @@ pub proof fn offer_is_the_longest(
   }
 }
 
+// Whoever books a freeze by mistake can cancel it at once, and has their dates back.
+pub fn booking_can_be_undone(was: Membership, wanted: Freeze, today: Day) -> ProofOnly<Bool> {
+  claim if is_sound(was) { succeeds and result }
+
+  var now = copy was
+  now.request(wanted, today) catch _ { return proof_only(true) }
+  now.cancel(maps.last_key(now.freezes), today)
+  proof_only(now == was)
+}
+
+// Nobody is stuck with a freeze that hasn't started: whatever is in its way starts after it, and so
+// can be canceled first.
+pub proof fn only_a_later_freeze_is_in_the_way(membership: Membership, id: Int, today: Day) {
+  require is_sound(membership), membership.freezes.has(id)
+  require today < membership.freezes[id].starts_on
+  require every _, other in membership.freezes {
+    other.starts_on <= membership.freezes[id].starts_on
+  }
+
+  claim cancel_refusal(membership, id, today) is none
+}
+
 // So the check on saving never turns down a change that the rules have accepted.
 pub proof fn sound_is_valid(membership: Membership) {
   require is_sound(membership)

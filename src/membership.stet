@@ -59,6 +59,7 @@ pub fn Membership.refusal(self, wanted: Freeze, today: Day) -> Refusal? {
     (result is none) == may_freeze(self, wanted.starts_on, wanted.days(), today)
   }
 
+  claim if is_sound(self) and result is some(refusal) { is_reason(self, wanted, today, refusal) }
   claim if is_sound(self) and result is some(refusal) {
     match refusal.offer() {
       some(offer) => offer.starts_on == wanted.starts_on
@@ -91,6 +92,7 @@ pub fn Membership.request(edit self, wanted: Freeze, today: Day) {
     succeeds
   }
 
+  claim if fails { identical(self, old self) }
   claim if succeeds { @freezes.values() == (old @freezes).values() + [wanted] }
   claim if succeeds and is_sound(old self) { is_sound(self) }
   claim if succeeds and is_sound(old self) { keeps_past(old self, self, today) }
@@ -106,6 +108,13 @@ pub fn Membership.request(edit self, wanted: Freeze, today: Day) {
 pub type CantCancel = unknown | started | later_freeze
 
 pub fn Membership.cancel(edit self, id: Int, today: Day) {
+  claim if cancel_refusal(old self, id, today) is some(reason) {
+    fails CantCancel(given) and given == reason
+  } else {
+    succeeds
+  }
+
+  claim if fails { identical(self, old self) }
   claim if succeeds { not @freezes.has(id) }
   claim every other: Int {
     other == id or @freezes.get(other) == (old @freezes).get(other)
@@ -212,6 +221,32 @@ pub spec fn may_freeze(membership: Membership, start: Day, days: Int, today: Day
   today < start
     and membership.term.starts_on <= start <= membership.term.ends_on
     and calendar.fits(membership.freezes, start.number, days)
+}
+
+// If several reasons apply, the first of these is the one to give.
+spec fn is_reason(membership: Membership, wanted: Freeze, today: Day, refusal: Refusal) -> Bool {
+  (start, days) = (wanted.starts_on, wanted.days())
+  if start <= today { return refusal is :too_soon }
+  if start < membership.term.starts_on or membership.term.ends_on < start {
+    return refusal is :outside_term
+  }
+
+  if not calendar.is_free(membership.freezes, start.number, days) { return refusal is :overlaps(_) }
+  refusal is :over_limit(_) and any first: Int {
+    not calendar.window_has_room(membership.freezes, first, start.number, days)
+  }
+}
+
+// Returns none if the freeze may be canceled.
+pub spec fn cancel_refusal(membership: Membership, id: Int, today: Day) -> CantCancel? {
+  freeze = membership.freezes.get(id) else return :unknown
+  if freeze.starts_on <= today { return :started }
+
+  others_fit = every other_id, other in membership.freezes {
+    other_id == id or other.ends_on.number + freeze.days() < membership.term.ends_on.number
+  }
+
+  if others_fit { none } else { :later_freeze }
 }
 
 spec fn is_longest(membership: Membership, start: Day, longest: Int, today: Day) -> Bool {

@@ -66,8 +66,9 @@ fn request(edit real: Membership, edit model: Model, first: Int, days: Int, toda
 
 fn cancel(edit real: Membership, edit model: Model, id: Int, today: Int) {
   (first, days) = (offset_of(real.freezes[id].starts_on), real.freezes[id].days())
-  real.cancel(id, day_at(today)) catch _ {
+  real.cancel(id, day_at(today)) catch reason {
     expect not model.can_cancel(first, days, today)
+    expect reason == if first <= today { :started } else { :later_freeze }
     return
   }
 
