@@ -44,6 +44,15 @@ pub proof fn bills_increase(membership: Membership, number: Int, later: Int) {
   )
 }
 
+// The same goes for the list that replies show.
+pub proof fn listed_dates_increase(membership: Membership, at: Int, later: Int) {
+  require is_sound(membership), membership.bills.keys().is_sorted()
+  require 0 <= at < later < membership.bills.size
+  claim membership.billing_dates()[at] < membership.billing_dates()[later]
+
+  bills_increase(membership, membership.bills.keys()[at], membership.bills.keys()[later])
+}
+
 // Nobody is billed while they're frozen, or pays for a frozen day.
 pub proof fn bill_skips_frozen_days(membership: Membership, bill: Bill) {
   require is_sound(membership), membership.bills.values().has(bill)

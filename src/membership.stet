@@ -20,6 +20,9 @@ pub data Membership { term: Term, bills: Map<Int, Bill> = Map(), freezes: Calend
 pub fn Membership.new(starts_on: Date, ends_on: Date) -> Membership {
   claim is_sound(result) and result.freezes.is_empty()
   claim result.term.starts_on == Day.of(starts_on) and result.term.ends_on == Day.of(ends_on)
+  claim is_billed_monthly(result, starts_on, ends_on)
+  claim result.bills.keys() == range_list(1, result.bills.size + 1)
+  claim every _, bill in result.bills { bill.due_on == bill.original_on }
 
   last_day = Day.of(ends_on)
   term = Term { starts_on: Day.of(starts_on), original_ends_on: last_day, ends_on: last_day }
@@ -27,9 +30,11 @@ pub fn Membership.new(starts_on: Date, ends_on: Date) -> Membership {
   // Each date is counted from the start, so that a short month doesn't pull the later ones forward.
   var bills = Map<Int, Bill>()
   while starts_on.plus_months(bills.size) is some(date) and date <= ends_on {
+    invariant bills.keys() == range_list(1, bills.size + 1)
     invariant every number, bill in bills {
       1 <= number <= bills.size
         and bill.due_on == bill.original_on
+        and bill.original_on <= last_day
         and is_months_after(starts_on, number - 1, bill.original_on)
     }
 
@@ -39,7 +44,12 @@ pub fn Membership.new(starts_on: Date, ends_on: Date) -> Membership {
   Membership { term, bills }
 }
 
-pub fn Membership.billing_dates(self) -> List<Day> { @bills.map((_, bill) => bill.due_on) }
+// The dates are in the Map's order, which is that of the bills' numbers whenever it's loaded.
+pub fn Membership.billing_dates(self) -> List<Day> {
+  claim result == @bills.values().map(bill => bill.due_on)
+
+  @bills.map((_, bill) => bill.due_on)
+}
 
 // ## Requesting a freeze
 
@@ -96,6 +106,7 @@ pub fn Membership.request(edit self, wanted: Freeze, today: Day) {
   claim if succeeds { @freezes.values() == (old @freezes).values() + [wanted] }
   claim if succeeds and is_sound(old self) { is_sound(self) }
   claim if succeeds and is_sound(old self) { keeps_past(old self, self, today) }
+  claim @bills.keys() == (old @bills).keys()
 
   if @refusal(wanted, today) is some(refusal) { fail refusal }
   maps.add(edit @freezes, wanted)
@@ -122,6 +133,7 @@ pub fn Membership.cancel(edit self, id: Int, today: Day) {
 
   claim if succeeds and is_sound(old self) { is_sound(self) }
   claim if succeeds and is_sound(old self) { keeps_past(old self, self, today) }
+  claim @bills.keys() == (old @bills).keys()
 
   freeze = @freezes.get(id) else fail CantCancel.unknown
   if freeze.starts_on <= today { fail CantCancel.started }
@@ -140,6 +152,7 @@ pub fn Membership.cancel(edit self, id: Int, today: Day) {
 // Every date is worked out from its original, so the order of the changes makes no difference.
 fn Membership.reschedule(edit self) {
   claim identical(@freezes, old @freezes) and keeps_originals(old self, self)
+  claim @bills.keys() == (old @bills).keys()
   claim @term.ends_on.number == @term.original_ends_on.number + calendar.total_days(@freezes)
   claim every _, bill in @bills {
     calendar.is_moved_to(@freezes, bill.original_on.number, bill.due_on.number)
@@ -275,6 +288,16 @@ pub spec fn keeps_past(was: Membership, now: Membership, today: Day) -> Bool {
     })
     and (every number, bill in was.bills { today < bill.due_on or now.bills.get(number) == bill })
     and (every number, bill in now.bills { today < bill.due_on or was.bills.get(number) == bill })
+}
+
+// There's a bill for each monthly date in the term, and no other.
+spec fn is_billed_monthly(membership: Membership, starts_on: Date, ends_on: Date) -> Bool {
+  (every number, _ in membership.bills { 1 <= number <= 120_000 }) and every months in 0..120_000 {
+    membership.bills.get(months + 1)?.original_on == match starts_on.plus_months(months) {
+      some(date) if date <= ends_on => some(Day.of(date))
+      else => none
+    }
+  }
 }
 
 spec fn is_months_after(start: Date, months: Int, day: Day) -> Bool {

@@ -21,6 +21,11 @@ test "a bill may fall on the term's last day" {
   expect membership("2027-03-01", "2027-04-01").shown_dates() == "2027-03-01 2027-04-01"
 }
 
+test "the longest term has a bill in each of its 120 months" {
+  dates = membership("2027-01-31", "2037-01-30").billing_dates()
+  expect dates.size == 120 and "{dates[109]} {dates[119]}" == "2036-02-29 2036-12-31"
+}
+
 test "a new membership is valid" (starts_on: Date, days: u8) {
   ends_on = starts_on.plus_days(Int(days) * 14) else return
   expect Membership(starts_on, ends_on).is_valid()

@@ -65,6 +65,7 @@ fn keep_rules<E>(
 ) {
   claim if succeeds and is_sound(old stored) { is_sound(stored) }
   claim if succeeds and is_sound(old stored) { keeps_past(old stored, stored, today) }
+  claim stored.bills.keys() == (old stored).bills.keys()
 
   change(edit stored, today)
 }
