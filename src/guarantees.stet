@@ -128,7 +128,67 @@ pub proof fn sound_is_valid(membership: Membership) {
   }
 }
 
+// And whatever passes that check keeps every promise above, whichever code made it.
+pub proof fn valid_is_sound(membership: Membership) {
+  require membership.is_valid()
+  claim is_sound(membership)
+
+  freezes = membership.freezes
+  prove every first: Int { calendar.frozen_total(freezes, first, first + 364) <= 90 } by {
+    any_window_is_under_limit(freezes, first, membership.term.ends_on.number)
+  }
+
+  prove every _, bill in membership.bills {
+    calendar.is_moved_to(freezes, bill.original_on.number, bill.due_on.number)
+  } by {
+    prove every earlier: Int {
+      earlier >= bill.due_on.number
+        or earlier < bill.original_on.number + calendar.begun_total(freezes.values(), earlier)
+    } by {
+      if earlier < bill.due_on.number { few_begin_between(freezes, earlier, bill.due_on.number) }
+    }
+  }
+}
+
 // ## Lemmas
+
+// A window slides forward, losing nothing, until it starts on a frozen day or is past them all.
+proof fn any_window_is_under_limit(freezes: Calendar, first: Int, end: Int) {
+  require are_under_limit(freezes), every _, freeze in freezes { freeze.ends_on.number < end }
+  decreases max(end - first, 0)
+  claim calendar.frozen_total(freezes, first, first + 364) <= 90
+
+  if first < end and not is_frozen_day(freezes.values(), first) {
+    any_window_is_under_limit(freezes, first + 1, end)
+  }
+}
+
+// The freezes that begin after `earlier`, and are over by `day`, have to fit between the two.
+proof fn few_begin_between(freezes: Calendar, earlier: Int, day: Int) {
+  require are_apart(freezes), earlier < day, not is_frozen_day(freezes.values(), day)
+  claim calendar.begun_total(freezes.values(), day)
+      - calendar.begun_total(freezes.values(), earlier)
+    < day - earlier
+
+  counts_agree(freezes, earlier + 1, day)
+  begun_between_are_within(freezes.values(), earlier, day)
+}
+
+proof fn begun_between_are_within(freezes: [Freeze], earlier: Int, day: Int) {
+  require earlier < day, not is_frozen_day(freezes, day)
+  claim calendar.begun_total(freezes, day) - calendar.begun_total(freezes, earlier) <= freezes.sum(
+    freeze => calendar.shared_days(
+      freeze.starts_on.number,
+      freeze.ends_on.number,
+      earlier + 1,
+      day - 1,
+    )
+  )
+
+  if freezes.size > 0 {
+    begun_between_are_within(freezes[..freezes.size - 1], earlier, day)
+  }
+}
 
 // Adding up the freezes' ranges counts each frozen day once, since no two of them overlap.
 proof fn counts_agree(freezes: Calendar, first: Int, end: Int) {
