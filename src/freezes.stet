@@ -14,7 +14,7 @@ import ./access { Member }
 import ./calendar { Freeze }
 import ./day { Day }
 import ./email { Email }
-import ./membership { CantCancel, Refusal }
+import ./membership { CantCancel, Membership, Refusal }
 import ./memberships
 
 pub fn add_routes(edit router: http.Router<Text>) {
@@ -57,6 +57,12 @@ type Answer = booked(Booked) | refused(Refused)
 
 Answer is Reply {
   fn respond(take self) -> http.Response {
+    claim result.status == if old self is :booked(_) { 201 } else { 409 }
+    claim result.bytes() is some(body) and match old self {
+      :booked(booked) => body == json.encode(booked).bytes
+      :refused(refused) => body == json.encode(refused).bytes
+    }
+
     match self {
       :booked(booked) => http.json(201, json.encode(booked))
       :refused(refused) => http.json(409, json.encode(refused))
@@ -65,6 +71,26 @@ Answer is Reply {
 }
 
 fn request_freeze(me: Member, edit tx: Tx, new: NewFreeze) -> Answer {
+  claim before memberships.update(_, member, _, _) { identical(member, me.owner) }
+  claim before Membership.request(_, wanted, _) {
+    wanted.starts_on == new.starts_on and wanted.ends_on == new.ends_on
+  }
+
+  claim if succeeds and result is :refused(refused) {
+    any Membership.request(_, _, _) failed Refusal(refusal) { tells_of(refused, refusal) }
+  }
+
+  claim if succeeds and result is :booked(booked) {
+    Membership.request returned _
+      and booked.starts_on == new.starts_on
+      and booked.ends_on == new.ends_on
+      and booked.days == new.ends_on.number - new.starts_on.number + 1
+      and any memberships.update(_, _, _, _) returned saved {
+        booked.term_ends_on == saved.term.ends_on
+          and booked.billing_dates == saved.bills.values().map(bill => bill.due_on)
+      }
+  }
+
   error.check(new.starts_on <= new.ends_on, "the freeze ends before it starts", code: "bad_dates")
   wanted = Freeze { starts_on: new.starts_on, ends_on: new.ends_on }
   saved = memberships.update(edit tx, me.owner, today(), (membership, today) => {
@@ -84,6 +110,8 @@ fn request_freeze(me: Member, edit tx: Tx, new: NewFreeze) -> Answer {
 }
 
 fn explain(refusal: Refusal) -> Refused {
+  claim tells_of(result, refusal)
+
   (code, message) = wording(refusal)
   offer = refusal.offer().map(freeze => Offer {
     starts_on: freeze.starts_on,
@@ -99,6 +127,24 @@ table wording(refusal: Refusal) -> (Literal, Literal) {
   :outside_term  => ("outside_term", "a freeze has to start within your term")
   :overlaps(_)   => ("overlaps", "some of those days are already frozen")
   :over_limit(_) => ("over_limit", "that would make more than 90 frozen days in 365")
+}
+
+// The codes are README.md's.
+spec fn tells_of(reply: Refused, refusal: Refusal) -> Bool {
+  match refusal {
+    :too_soon => reply.code == "too_soon" and reply.longest_that_fits is none
+    :outside_term => reply.code == "outside_term" and reply.longest_that_fits is none
+    :overlaps(offer) => reply.code == "overlaps" and shows_offer(reply, offer)
+    :over_limit(offer) => reply.code == "over_limit" and shows_offer(reply, offer)
+  }
+}
+
+spec fn shows_offer(reply: Refused, offer: Freeze?) -> Bool {
+  freeze = offer else return reply.longest_that_fits is none
+  reply.longest_that_fits is some(shown)
+    and shown.starts_on == freeze.starts_on
+    and shown.ends_on == freeze.ends_on
+    and shown.days == freeze.ends_on.number - freeze.starts_on.number + 1
 }
 
 // ## Listing
@@ -129,6 +175,12 @@ fn cancel_as_staff(staff: Staff<Text>, edit tx: Tx, id: Int) {
 }
 
 fn cancel(edit tx: Tx, member: Owner, id: Int) {
+  claim before memberships.update(_, changed, _, _) { identical(changed, member) }
+  claim before Membership.cancel(_, canceled, _) { canceled == id }
+  claim if succeeds {
+    memberships.update returned _ and Membership.cancel returned _
+  }
+
   _ = memberships.update(edit tx, member, today(), (membership, today) => {
     membership.cancel(id, today)
   }) catch CantCancel(reason) {
@@ -137,6 +189,12 @@ fn cancel(edit tx: Tx, member: Owner, id: Int) {
 }
 
 fn as_error(reason: CantCancel) -> error.Error {
+  claim match reason {
+    :unknown => result.status == 404
+    :started => result.status == 409 and result.code == "started"
+    :later_freeze => result.status == 409 and result.code == "later_freeze"
+  }
+
   match reason {
     :unknown => error.not_found()
     :started => error.conflict("that freeze has already started", code: "started")

@@ -48,6 +48,11 @@ data MemberView is Json {
 }
 
 fn view(edit tx: Tx, member: Owner) -> MemberView {
+  claim before memberships.find(_, found) { identical(found, member) }
+  claim if succeeds {
+    any memberships.find(_, _) returned stored { shows(result, stored) }
+  }
+
   profile = error.found(tx.one<Profile>("select * from {access.own_row(member)}"))
   membership = memberships.find(edit tx, member)
   MemberView {
@@ -67,7 +72,26 @@ fn view(edit tx: Tx, member: Owner) -> MemberView {
   }
 }
 
+spec fn shows(view: MemberView, membership: Membership) -> Bool {
+  view.starts_on == membership.term.starts_on
+    and view.original_ends_on == membership.term.original_ends_on
+    and view.ends_on == membership.term.ends_on
+    and view.billing_dates == membership.bills.values().map(bill => bill.due_on)
+    and view.freezes.size == membership.freezes.size
+    and every at in 0..view.freezes.size {
+      (shown, freeze) = (view.freezes[at], membership.freezes.values()[at])
+      shown.id == membership.freezes.keys()[at]
+        and shown.starts_on == freeze.starts_on
+        and shown.ends_on == freeze.ends_on
+        and shown.days == freeze.ends_on.number - freeze.starts_on.number + 1
+    }
+}
+
 fn enroll(staff: Staff<Text>, edit tx: Tx, new: NewMember) -> Created<MemberView> {
+  claim before memberships.create(_, _, saved) {
+    saved.term.starts_on == Day.of(new.starts_on) and saved.term.ends_on == Day.of(new.ends_on)
+  }
+
   error.check(new.starts_on <= new.ends_on, "the term ends before it starts", code: "bad_term")
   error.check(
     new.starts_on.months_until(new.ends_on) < max_term_years * 12,
