@@ -6,10 +6,10 @@ import ./day { Day }
 import ./membership { CantCancel, Membership }
 
 // Days are counted from the term's first.
-type Model { last_day: Int, bills: List<Int>, frozen: Set<Int> = Set() }
+pub data Model { last_day: Int, bills: List<Int>, frozen: Set<Int> = Set() }
 
 // The member gets all of the days that they paid for, so count off that many that aren't frozen.
-fn Model.moved(self, original: Int) -> Int {
+pub fn Model.moved(self, original: Int) -> Int {
   var day = 0, used = 0
   while @frozen.has(day) or used < original {
     if not @frozen.has(day) { used += 1 }
@@ -19,7 +19,7 @@ fn Model.moved(self, original: Int) -> Int {
   day
 }
 
-fn Model.accepts(self, first: Int, days: Int, today: Int) -> Bool {
+pub fn Model.accepts(self, first: Int, days: Int, today: Int) -> Bool {
   if first <= today or first < 0 or first > @moved(@last_day) { return false }
   var frozen = copy @frozen
   for day in first..first + days {
@@ -32,7 +32,14 @@ fn Model.accepts(self, first: Int, days: Int, today: Int) -> Bool {
   every i in 90..sorted.size { sorted[i] - sorted[i - 90] >= 365 }
 }
 
-fn Model.can_cancel(self, first: Int, days: Int, today: Int) -> Bool {
+// Returns the most days, short of `days`, that would be accepted. It's 0 if none would.
+pub fn Model.offer(self, first: Int, days: Int, today: Int) -> Int {
+  var longest = days - 1
+  while longest > 0 and not @accepts(first, longest, today) { longest -= 1 }
+  longest
+}
+
+pub fn Model.can_cancel(self, first: Int, days: Int, today: Int) -> Bool {
   var after = copy self
   after.frozen.retain(day => not (first <= day < first + days))
   end = after.moved(@last_day)
@@ -41,20 +48,19 @@ fn Model.can_cancel(self, first: Int, days: Int, today: Int) -> Bool {
 
 const start = Date { year: 2027, month: 1, day: 31 }
 
-fn day_at(offset: Int) -> Day { Day { number: start.day_number() + offset } }
+pub fn day_at(offset: Int) -> Day { Day { number: start.day_number() + offset } }
 
 fn freeze_at(first: Int, days: Int) -> Freeze {
   Freeze { starts_on: day_at(first), ends_on: day_at(first + days - 1) }
 }
 
-fn offset_of(day: Day) -> Int { day.number - start.day_number() }
+pub fn offset_of(day: Day) -> Int { day.number - start.day_number() }
 
 // Takes the offer, if the request is refused with one.
 fn request(edit real: Membership, edit model: Model, first: Int, days: Int, today: Int) {
   real.request(freeze_at(first, days), day_at(today)) catch refusal {
     expect not model.accepts(first, days, today)
-    var longest = days - 1
-    while longest > 0 and not model.accepts(first, longest, today) { longest -= 1 }
+    longest = model.offer(first, days, today)
     expect refusal.offer() == if longest > 0 { some(freeze_at(first, longest)) } else { none }
     if longest > 0 { request(edit real, edit model, first, longest, today) }
     return

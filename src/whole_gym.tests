@@ -1,0 +1,213 @@
+// Runs the real server beside model.tests' model, and compares each reply and each saved row.
+// Days are counted from 2027-01-31, when both members' terms begin.
+import json
+import random
+import server/scenarios { Reply, TestClient, kill, move_clock, start }
+import server/test_db
+import ./model { Model, day_at }
+import ./scenes { freeze, join, sign_in, staff, with_server }
+
+with scenarios
+
+data Person { name: Text, client: TestClient, model: Model }
+
+// `who` is a position in the gym's people, so their id is one more.
+data Booking { id: Int, who: Int, first: Int, days: Int }
+
+type Gym {
+  people: List<Person>,
+  bookings: List<Booking> = [],  // in the order of their ids
+  today: Int = 29,
+  outcomes: Set<Text> = Set(),
+}
+
+fn date(offset: Int) -> Text { "{day_at(offset)}" }
+
+fn Booking.last(self) -> Int { @first + @days - 1 }
+
+// A term that starts on a 31st is billed on the last day of each month.
+fn new_person(name: Str, last_day: Int) -> Person {
+  bills = List.filled_by(last_day + 1, day => day).filter(day => date(day + 1).ends_with("-01"))
+  Person { name, client: join(name, date(0), date(last_day)), model: Model { last_day, bills } }
+}
+
+fn term_end(model: Model) -> Text { date(model.moved(model.last_day)) }
+
+fn billing_dates(model: Model) -> Text {
+  json.encode(model.bills.map(bill => date(model.moved(bill))))
+}
+
+fn span(first: Int, days: Int) -> Text {
+  "\"starts_on\":\"{date(first)}\",\"ends_on\":\"{date(first + days - 1)}\",\"days\":{days}"
+}
+
+// ## Steps
+
+// Takes the offer, if the request is refused with one.
+fn Gym.request(edit self, who: Int, first: Int, days: Int) {
+  reply = freeze(@people[who].client, date(first), date(first + days - 1))
+  if @people[who].model.accepts(first, days, @today) {
+    return @expect_booked(reply, Booking { id: reply.int_at("id"), who, first, days })
+  }
+
+  model = @people[who].model
+  code: Str = if first <= @today {
+    "too_soon"
+  } else if first > model.moved(model.last_day) {
+    "outside_term"
+  } else if model.frozen.any(day => first <= day < first + days) {
+    "overlaps"
+  } else {
+    "over_limit"
+  }
+
+  expect reply.status() == 409 and reply.text_at("code") == code
+  longest = model.offer(first, days, @today)
+  offer: Text = if longest > 0 { "\{{span(first, longest)}}" } else { "null" }
+  expect reply.json_at("longest_that_fits") == offer
+
+  @outcomes.add(if longest > 0 { "{code} with an offer" } else { code })
+  if longest > 0 {
+    @request(who, first, longest)
+    @request(who, first + longest, 1)  // There's no room for one more day.
+  }
+}
+
+fn Gym.expect_booked(edit self, reply: Reply, booking: Booking) {
+  edit model = @people[booking.who].model
+  for day in booking.first..=booking.last() { model.frozen.add(day) }
+  expect reply.status() == 201 and reply.contains(span(booking.first, booking.days))
+  expect reply.text_at("term_ends_on") == term_end(model)
+  expect reply.json_at("billing_dates") == billing_dates(model)
+
+  @bookings.push(booking)
+  @outcomes.add("booked")
+}
+
+// `by` is none for the staff.
+fn Gym.cancel(edit self, booking: Booking, by: Int?) {
+  reply = match by {
+    some(who) => @people[who].client.delete("/me/freezes/{booking.id}")
+    none => staff().delete("/freezes/{booking.id}")
+  }
+
+  edit model = @people[booking.who].model
+  if by is some(who) and who != booking.who {
+    expect reply.status() == 404
+    @outcomes.add("not theirs")
+  } else if model.can_cancel(booking.first, booking.days, @today) {
+    expect reply.status() == 204
+    model.frozen.retain(day => not (booking.first <= day <= booking.last()))
+    @bookings.retain(other => other.id != booking.id)
+    @outcomes.add("canceled")
+  } else {
+    code: Str = if booking.first <= @today { "started" } else { "later_freeze" }
+    expect reply.status() == 409 and reply.text_at("code") == code
+    @outcomes.add(code)
+  }
+}
+
+fn Gym.pass_days(edit self, days: Int) {
+  move_clock(24h * days)
+  @today += days
+  for edit person in @people { person.client = sign_in(person.name) }
+}
+
+fn Gym.step(edit self, edit rng: random.Rng) {
+  match rng.below(12) {
+    0 => @pass_days(1 + rng.below(20))
+    1 => {
+      kill()
+      start([])
+    }
+    2..=5 => if rng.choice(@bookings) is some(booking) {
+      @cancel(booking, if rng.below(2) == 0 { none } else { some(rng.below(2)) })
+    }
+    else => {
+      who = rng.below(2)
+      end = @people[who].model.moved(@people[who].model.last_day)
+      first = match rng.below(4) {
+        0 => @today + rng.below(3)
+        1 => end - 1 + rng.below(3)
+        else => rng.below(end)
+      }
+
+      @request(who, first, 1 + rng.below(if rng.below(3) == 0 { 100 } else { 10 }))
+    }
+  }
+}
+
+// ## What's saved, and what's read back
+
+fn lines(rows: List<List<Text?>>) -> List<Text> {
+  rows.map(row => row.map(cell => cell else "null").join(" "))
+}
+
+fn Gym.expect_rows(self) {
+  var members = List<Text>(), bills = List<Text>()
+  for who, person in @people {
+    members.push("{who + 1} {date(0)} {date(person.model.last_day)} {term_end(person.model)}")
+    for at, bill in person.model.bills {
+      bills.push("{who + 1} {at + 1} {date(bill)} {date(person.model.moved(bill))}")
+    }
+  }
+
+  expect lines(
+    test_db.rows("select id, starts_on, original_ends_on, ends_on from member order by 1")
+  ) == members
+  expect lines(
+    test_db.rows("select member_id, number, original_on, due_on from bill order by 1, 2")
+  ) == bills
+  expect lines(
+    test_db.rows("select id, member_id, starts_on, ends_on from freeze_period order by 1")
+  ) == @bookings.map(it => "{it.id} {it.who + 1} {date(it.first)} {date(it.last())}")
+}
+
+fn Gym.expect_views(self) {
+  in_order = @bookings.sorted_by(booking => booking.first)
+  for who, person in @people {
+    me = person.client.get("/me")
+    expect me.text_at("starts_on") == date(0)
+    expect me.text_at("original_ends_on") == date(person.model.last_day)
+    expect me.text_at("ends_on") == term_end(person.model)
+    expect me.json_at("billing_dates") == billing_dates(person.model)
+
+    own = in_order
+      .filter(it => it.who == who)
+      .map(it => "\{\"id\":{it.id},{span(it.first, it.days)}}")
+    expect me.json_at("freezes") == "[{own.join(",")}]"
+    expect staff().get("/members/{who + 1}").body == me.body
+  }
+
+  listed = staff().get("/freezes")
+  expect List.filled_by(listed.int_at("items.size"), at => listed.int_at("items.{at}.id"))
+    == in_order.filter(booking => booking.first > @today).map(booking => booking.id)
+}
+
+test "every reply and saved row agrees with the model" {
+  set_time_limit(5m)
+  with_server(() => {
+    var rng = random.new(each(0..3))
+    var gym = Gym { people: [new_person("ann", 150), new_person("bo", 800)] }
+    for _ in 0..120 {
+      gym.step(edit rng)
+      gym.expect_rows()
+      gym.expect_views()
+    }
+
+    // Each run has met every answer that the routes can give.
+    expect gym.outcomes.keys().sorted() == [
+      "booked",
+      "canceled",
+      "later_freeze",
+      "not theirs",
+      "outside_term",
+      "over_limit",
+      "over_limit with an offer",
+      "overlaps",
+      "overlaps with an offer",
+      "started",
+      "too_soon",
+    ]
+  })
+}
