@@ -1,5 +1,6 @@
 // Runs the real server beside model.tests' model, and compares each reply and each saved row.
 // Days are counted from 2027-01-31, when both members' terms begin.
+import csv
 import json
 import random
 import server/scenarios { Reply, TestClient, kill, move_clock, start }
@@ -184,6 +185,23 @@ fn Gym.expect_views(self) {
     == in_order.filter(booking => booking.first > @today).map(booking => booking.id)
 }
 
+// Each member's rows in a month's sheet add up to their frozen days that have a date in that month.
+fn Gym.expect_sheets(self) {
+  for year in 2027..=2030 {
+    for number in 1..=12 {
+      month = "{year}-{number.zero_pad(2)}"
+      rows = csv.rows(staff().get("/freezes.csv?month={month}").body, ',')
+      for who, person in @people {
+        counts = rows
+          .filter(row => row[1] == "{who + 1}")
+          .map(row => row[7].to_int() else panic("a row has no count"))
+        expect counts.sum() == person.model.frozen.count(day => date(day).starts_with(month))
+        expect not counts.has(0)
+      }
+    }
+  }
+}
+
 test "every reply and saved row agrees with the model" {
   set_time_limit(5m)
   with_server(() => {
@@ -194,6 +212,8 @@ test "every reply and saved row agrees with the model" {
       gym.expect_rows()
       gym.expect_views()
     }
+
+    gym.expect_sheets()
 
     // Each run has met every answer that the routes can give.
     expect gym.outcomes.keys().sorted() == [
