@@ -55,6 +55,35 @@ test "today is the date in the gym's time zone" {
   })
 }
 
+test "a freeze starts at the gym's midnight, for cancellations and the upcoming list too" {
+  with_server(() => {
+    // East and west of UTC, and just after the clocks have gone forward.
+    (zone, first_day, until_midnight) = each(
+      ("Pacific/Auckland", "2027-03-02", 2h),
+      ("Pacific/Honolulu", "2027-03-02", 25h),
+      ("Europe/Berlin", "2027-03-29", 24h * 27 + 13h),
+    )
+
+    _ = scenes.enroll("ann")
+    kill()
+    start(["TIME_ZONE={zone}"])
+    move_clock(until_midnight - 5m)
+    ann = sign_in("ann")
+    for (who, path) in [(copy ann, "/me/freezes"), (staff(), "/freezes")] {
+      expect who.delete("{path}/{freeze(ann, first_day, first_day).int_at("id")}").status() == 204
+    }
+
+    id = freeze(ann, first_day, first_day).int_at("id")
+    expect staff().get("/freezes").int_at("items.0.id") == id
+
+    move_clock(5m)
+    expect staff().get("/freezes").int_at("items.size") == 0
+    expect ann.delete("/me/freezes/{id}").text_at("code") == "started"
+    expect staff().delete("/freezes/{id}").text_at("code") == "started"
+    expect freeze(ann, first_day, first_day).text_at("code") == "too_soon"
+  })
+}
+
 test "a freeze over the limit is offered the longest that fits, which is then accepted" {
   with_server(() => {
     ann = join("ann")

@@ -23,6 +23,9 @@ import ./sessions
 // Only these write to the database, so a new route has to change a membership through its rules.
 claim never uses Db.write except [memberships.update, members.enroll, sessions.confirm_code]
 
+// Every change goes by the date at the gym, as it was read in the change's own transaction.
+claim before memberships.update(_, _, day, _) inside db.change { last freezes.today returned day }
+
 fn add_routes(edit router: http.Router<Text>) {
   members.add_routes(edit router)
   sessions.add_routes(edit router)
