@@ -178,6 +178,22 @@ test "a cancellation and a request that needs its days can't both succeed" {
   })
 }
 
+test "a freeze that's canceled twice at the same moment gives its days back once" {
+  with_server(() => {
+    ann = join("ann")
+    _ = freeze(ann, "2027-08-01", "2027-08-20")
+    before = ann.get("/me").body
+    id = freeze(ann, "2027-04-01", "2027-04-10").int_at("id")
+    (own, staffs) = simulate(
+      only: [],
+      () => tasks.all(() => ann.delete("/me/freezes/{id}"), () => staff().delete("/freezes/{id}")),
+    )
+
+    expect [own.status(), staffs.status()].sorted() == [204, 404]
+    expect ann.get("/me").body == before
+  })
+}
+
 test "staff list the freezes that haven't started, soonest first" {
   with_server(() => {
     (ann, bo) = (join("ann"), join("bo"))

@@ -1,5 +1,8 @@
+import tasks
 import server/scenarios { anonymous, becomes_true, checkpoint, move_clock, set_peer, wait }
-import ./scenes { ask_for_code, join, mailed_code, send_code, sign_in, staff, with_server }
+import ./scenes {
+  ask_for_code, join, mailed_code, send_code, sign_in, staff, with_server, with_token,
+}
 
 with scenarios
 
@@ -25,6 +28,22 @@ test "a code works once, for its own address, and for an hour" {
 
     move_clock(61m)
     expect send_code("bo", bos_code).status() == 403
+  })
+}
+
+test "of the codes that an address sends at the same moment, just one works" {
+  set_time_limit(120s)
+  with_server(() => {
+    _ = scenes.enroll("ann")
+    (first, second) = (mailed_code("ann"), mailed_code("ann"))
+    codes = [copy first, each(first, second)]
+    replies = simulate(only: [], () => tasks.map_index(2, i => send_code("ann", codes[i])))
+    expect replies.map(reply => reply.status()).sorted() == [201, 403]
+
+    // The loser hasn't ended the winner's token.
+    winner = replies.first_where(reply => reply.status() == 201) else panic("one got 201")
+    expect with_token("ann", winner.text_at("token")).get("/me").status() == 200
+    expect send_code("ann", first).status() == 403 and send_code("ann", second).status() == 403
   })
 }
 

@@ -1,6 +1,6 @@
 #!/usr/bin/env python3
-"""Runs two copies of the built server on one database. They race for a member's last days, and
-then fill the longest term with as many frozen days as it can hold."""
+"""Runs two copies of the built server on one database. They race for a code and for a member's
+last days, and then fill the longest term with as many frozen days as it can hold."""
 import csv, json, os, re, subprocess, time, urllib.error, urllib.request
 from concurrent.futures import ThreadPoolExecutor
 from datetime import date, timedelta
@@ -46,7 +46,13 @@ def join(email, ends_on):
     earlier = len(mailed_codes())
     assert call("POST", "/codes", body={"email": email})[0] == 202
     code = wait_for(lambda: mailed_codes()[earlier:])[0]
-    return call("POST", "/sessions", body={"email": email, "code": code})[1]["token"]
+
+    # Both servers are sent the code at once, and it works just once.
+    sent = {"email": email, "code": code}
+    with ThreadPoolExecutor(8) as pool:
+        replies = list(pool.map(lambda port: call("POST", "/sessions", "", sent, port), PORTS * 4))
+    assert sorted(status for status, _ in replies) == [201] + [403] * 7, replies
+    return next(reply["token"] for status, reply in replies if status == 201)
 
 
 def freeze(token, offset, days, port=PORTS[0]):
