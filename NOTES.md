@@ -14,6 +14,9 @@
 - **What if a later freeze lies in the days that a canceled one had added to the term?** It would
   then extend a term that it isn't part of. So the cancellation is refused until the later freeze
   has been canceled.
+- **May a member know how busy the gym is?** Members and freezes are numbered in order, so a member's
+  own ids tell them about how many of each the gym has had. They don't tell whose, or for which
+  days. Hiding that would take random ids.
 
 ## Rules that must always hold
 1. Nobody is frozen for more than 90 days in any 365 days in a row.

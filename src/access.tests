@@ -1,5 +1,6 @@
 import server/access_test { Customer }
-import server/scenarios
+import server/scenarios { anonymous }
+import server/two_worlds
 import ./scenes { freeze, join, staff, with_server }
 
 with scenarios
@@ -19,4 +20,55 @@ fn set_up_member(name: Str) -> Customer {
 test "each route keeps members apart, and the staff's refuse them" {
   set_time_limit(5m)
   access_test.run(with_server, set_up_member)
+}
+
+// A booking's id counts the whole gym's bookings (see NOTES.md), so the next test covers that
+// reply.
+test "nobody else can tell that a member has a freeze" {
+  set_time_limit(5m)
+  two_worlds.run(
+    with_server,
+    worlds => {
+      (ann, bo) = (join("ann"), join("bo"))
+      _ = freeze(bo, "2027-06-01", "2027-06-05")
+      _ = worlds.secretly(
+        owner: ann,
+        outsiders: [bo, anonymous()],
+        () => freeze(ann, "2027-04-01", "2027-06-29"),
+      )
+
+      _ = bo.delete("/me/freezes/2")
+      expect freeze(bo, "2027-04-01", "2027-06-29").status() == 409
+    },
+    except: ["POST /me/freezes"],
+  )
+}
+
+test "nobody else can tell whose a freeze is, or when" {
+  set_time_limit(5m)
+  two_worlds.run(with_server, worlds => {
+    (ann, bo, cy) = (join("ann"), join("bo"), join("cy"))
+    _ = worlds.secretly_either(
+      owner: ann,
+      outsiders: [bo, anonymous()],
+      () => freeze(ann, "2027-04-01", "2027-06-29"),
+      () => freeze(cy, "2027-09-01", "2027-09-01"),
+    )
+
+    _ = bo.delete("/me/freezes/1")
+    _ = freeze(bo, "2027-04-01", "2027-12-31")
+    _ = freeze(bo, "2027-04-01", "2027-04-10")
+  })
+}
+
+test "a stranger can't tell that an address is a member's" {
+  set_time_limit(5m)
+  two_worlds.run(with_server, worlds => {
+    bo = join("bo")
+    _ = worlds.secretly(owner: staff(), outsiders: [bo, anonymous()], () => scenes.enroll("ann"))
+
+    // This goes past the limit on an address's codes.
+    for _ in 0..8 { _ = scenes.ask_for_code("ann") }
+    _ = scenes.send_code("ann", "aaaa-aaaa-aaaa")
+  })
 }
