@@ -99,6 +99,22 @@ test "a freeze over the limit is offered the longest that fits, which is then ac
   })
 }
 
+// The claims say nothing of a call that panics, as one would if a date left the calendar.
+test "the earliest and latest dates get ordinary answers" {
+  with_server(() => {
+    ann = join("ann", "2990-01-01", "2999-12-31")
+    expect freeze(ann, "0000-01-01", "9999-12-31").text_at("code") == "too_soon"
+    expect freeze(ann, "9999-12-31", "9999-12-31").text_at("code") == "outside_term"
+    expect freeze(ann, "2999-12-31", "9999-12-31").text_at("longest_that_fits.ends_on")
+      == "3000-03-30"
+
+    booked = freeze(ann, "2999-12-31", "3000-03-30")
+    expect booked.text_at("term_ends_on") == "3000-03-31"
+    expect ann.delete("/me/freezes/{booked.int_at("id")}").status() == 204
+    expect ann.get("/me").text_at("ends_on") == "2999-12-31"
+  })
+}
+
 test "requests that come together can't pass the limit between them" {
   with_server(() => {
     ann = join("ann")

@@ -12,7 +12,7 @@ import server/verbs { Verbs }
 import ./access { Member, Members }
 import ./day { Day }
 import ./email { Email }
-import ./membership { Membership }
+import ./membership { Membership, is_billed_monthly }
 import ./memberships
 
 pub fn add_routes(edit router: http.Router<Text>) {
@@ -89,7 +89,9 @@ spec fn shows(view: MemberView, membership: Membership) -> Bool {
 
 fn enroll(staff: Staff<Text>, edit tx: Tx, new: NewMember) -> Created<MemberView> {
   claim before memberships.create(_, _, saved) {
-    saved.term.starts_on == Day.of(new.starts_on) and saved.term.ends_on == Day.of(new.ends_on)
+    saved.term.starts_on == Day.of(new.starts_on)
+      and saved.term.ends_on == Day.of(new.ends_on)
+      and is_billed_monthly(saved, new.starts_on, new.ends_on)
   }
 
   error.check(new.starts_on <= new.ends_on, "the term ends before it starts", code: "bad_term")

@@ -291,7 +291,7 @@ pub spec fn keeps_past(was: Membership, now: Membership, today: Day) -> Bool {
 }
 
 // There's a bill for each monthly date in the term, and no other.
-spec fn is_billed_monthly(membership: Membership, starts_on: Date, ends_on: Date) -> Bool {
+pub spec fn is_billed_monthly(membership: Membership, starts_on: Date, ends_on: Date) -> Bool {
   (every number, _ in membership.bills { 1 <= number <= 120_000 }) and every months in 0..120_000 {
     membership.bills.get(months + 1)?.original_on == match starts_on.plus_months(months) {
       some(date) if date <= ends_on => some(Day.of(date))
