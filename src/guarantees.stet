@@ -98,7 +98,11 @@ pub fn booking_can_be_undone(was: Membership, wanted: Freeze, today: Day) -> Pro
 
   var now = copy was
   now.request(wanted, today) catch _ { return proof_only(true) }
-  now.cancel(maps.last_key(now.freezes), today)
+  id = maps.last_key(now.freezes)
+  prove if is_sound(was) { now.freezes.get(id) == wanted }
+  prove if is_sound(was) { cancel_refusal(now, id, today) is none }
+  now.cancel(id, today)
+  proof if is_sound(was) { same_freezes_give_same_dates(was, now) }
   proof_only(now == was)
 }
 
@@ -151,6 +155,15 @@ pub proof fn valid_is_sound(membership: Membership) {
 }
 
 // ## Lemmas
+
+proof fn same_freezes_give_same_dates(was: Membership, now: Membership) {
+  require is_sound(was),
+    is_sound(now),
+    keeps_originals(was, now),
+    was.freezes.keys() == now.freezes.keys(),
+    was.freezes.values() == now.freezes.values()
+  claim now == was
+}
 
 // A window slides forward, losing nothing, until it starts on a frozen day or is past them all.
 proof fn any_window_is_under_limit(freezes: Calendar, first: Int, end: Int) {

@@ -104,6 +104,10 @@ pub fn Membership.request(edit self, wanted: Freeze, today: Day) {
 
   claim if fails { identical(self, old self) }
   claim if succeeds { @freezes.values() == (old @freezes).values() + [wanted] }
+  claim if succeeds {
+    @freezes.keys()[..(old @freezes).size] == (old @freezes).keys()
+  }
+
   claim if succeeds and is_sound(old self) { is_sound(self) }
   claim if succeeds and is_sound(old self) { keeps_past(old self, self, today) }
   claim @bills.keys() == (old @bills).keys()
@@ -111,6 +115,7 @@ pub fn Membership.request(edit self, wanted: Freeze, today: Day) {
   if @refusal(wanted, today) is some(refusal) { fail refusal }
   maps.add(edit @freezes, wanted)
   @reschedule()
+  proof if is_sound(old self) { past_bills_stay(old self, self, today) }
 }
 
 // ## Canceling a freeze
@@ -127,6 +132,11 @@ pub fn Membership.cancel(edit self, id: Int, today: Day) {
 
   claim if fails { identical(self, old self) }
   claim if succeeds { not @freezes.has(id) }
+  claim if succeeds and (old @freezes).keys().last() == id {
+    @freezes.keys() + [id] == (old @freezes).keys()
+      and @freezes.values() + [(old @freezes)[id]] == (old @freezes).values()
+  }
+
   claim every other: Int {
     other == id or @freezes.get(other) == (old @freezes).get(other)
   }
@@ -145,6 +155,7 @@ pub fn Membership.cancel(edit self, id: Int, today: Day) {
 
   _ = @freezes.swap_remove(id)
   @reschedule()
+  proof if is_sound(old self) { past_bills_stay(old self, self, today) }
 }
 
 // ## After either change
@@ -311,4 +322,23 @@ proof fn months_are_in_order(start: Date, months: Int, day: Day, more: Int, late
       and months < more {
     day < later
   }
+}
+
+spec fn has_moved_bills(membership: Membership) -> Bool {
+  every _, bill in membership.bills {
+    calendar.is_moved_to(membership.freezes, bill.original_on.number, bill.due_on.number)
+  }
+}
+
+// Where a bill falls depends only on the freezes that have begun by then.
+proof fn past_bills_stay(was: Membership, now: Membership, today: Day) {
+  require has_moved_bills(was), has_moved_bills(now), keeps_originals(was, now)
+  require every day: Int {
+    today.number < day
+      or calendar.begun_total(was.freezes.values(), day)
+        == calendar.begun_total(now.freezes.values(), day)
+  }
+
+  claim every number, bill in was.bills { today < bill.due_on or now.bills.get(number) == bill }
+  claim every number, bill in now.bills { today < bill.due_on or was.bills.get(number) == bill }
 }
