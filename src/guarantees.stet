@@ -49,8 +49,6 @@ pub proof fn listed_dates_increase(membership: Membership, at: Int, later: Int) 
   require is_sound(membership), membership.bills.keys().is_sorted()
   require 0 <= at < later < membership.bills.size
   claim membership.billing_dates()[at] < membership.billing_dates()[later]
-
-  bills_increase(membership, membership.bills.keys()[at], membership.bills.keys()[later])
 }
 
 // Nobody is billed while they're frozen, or pays for a frozen day.
