@@ -38,6 +38,8 @@
 - A billing date on a freeze's first day counts as later, and moves.
 - A freeze has to start within the term as it now stands, and may run past its end. Freezes may
   touch, but not overlap.
+- If a request breaks several rules, its code is the first that applies of `too_soon`,
+  `outside_term`, `overlaps` and `over_limit`. For a cancellation, `started` comes first.
 - Freezes that are booked for later count toward the limit, as past ones do.
 - A freeze has started once it's its first day at the gym. It can't be shortened after that.
 - A canceled freeze is deleted, so it's in no list or sheet. The member isn't mailed about it.

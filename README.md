@@ -57,23 +57,54 @@ A refused freeze gets 409, with the `code` `too_soon`, `outside_term`, `overlaps
 A refused cancellation gets 409, with the `code` `started` or `later_freeze`.
 
 ## What's proved, and what's tested
-**Proved,** of a new membership and after every request or cancellation (src/guarantees.stet,
+### Proved
+Of a new membership, and after every request or cancellation (src/guarantees.stet,
 src/membership.stet and `keep_rules` in src/memberships.stet):
 - No 365 days in a row have more than 90 frozen days.
 - The term ends on its original end date plus the frozen days.
+- A member is enrolled with a bill for each monthly date in their term, and no other. No change adds
+  or drops one.
 - Billing dates strictly increase, and none is in a freeze. Each is its original date plus the frozen
   days before it.
 - A freeze is accepted exactly when it starts after today and within the term, overlaps no other, and
-  keeps to the limit.
+  keeps to the limit. A refusal gives the first of those that it fails.
 - An offered freeze is the longest from that day, and is accepted if neither the membership nor the
   date has changed. There's an offer whenever any freeze from that day would be accepted.
+- A freeze is canceled exactly when it hasn't started, and the others would still lie within the
+  term. A refusal says which of those it fails. A member's latest freeze can always be canceled
+  before it starts, and canceling one that was just booked puts every date back.
 - No freeze that has started, and no billing date that has come, is added, removed or moved.
 
-The proofs are about the membership as a value. They take today's date as given, and assume that no
-other program writes these tables. The first three rules are also checked at each save.
+Of the routes (src/freezes.stet, src/members.stet, src/report.stet and src/main.stet):
+- A request goes to the caller's membership, with the dates that they sent. Each change is given the
+  date that `today()` read in its own transaction.
+- A refused request's reply is a 409 with the rules' own reason and offer. A booking's is a 201 with
+  the dates that were sent, and the term's end and billing dates that came back from saving it.
+- A cancellation is only reported as done if the rules accepted it.
+- `GET /me` and `GET /members/:id` show the term, billing dates and freezes just as they were read.
+- A sheet's row counts exactly those days of its freeze that fall in the month that was asked for.
+  Finding the month's freezes is only tested.
 
-**Only tested:** that the original billing dates are monthly; that a fair cancellation is accepted;
-today's date at the gym; codes, tokens and who may call each route; locking and saving, under races,
-crashes and retries; and the replies, lists and sheets. Requests and cancellations are also compared
-with a day-by-day model. test/two_servers.py races two built servers, and slow/most_freezes.sh
-builds the largest possible membership.
+### Where the proofs stop
+- They can't see what SQL does. Locking, saving, and reading the right rows in the right order are
+  only tested, and so is the id in a booking's reply.
+- They take the caller and the date at the gym as given, and assume that no other program writes
+  these tables.
+- They're about calls that return, so they don't rule out a panic or running out of time.
+
+### Checked at each save
+The limit, the term's end and the moved billing dates are checked again before a membership is
+saved, and a change that would leave one broken gets 500. That check is proved to pass exactly the
+memberships that keep those rules, with their freezes apart and within the term.
+
+### Only tested
+| What | How |
+|-|-|
+| Saved rows, replies, lists and sheets | Compared with a day-by-day model, through requests, cancellations, restarts and passing days (src/whole_gym.tests) |
+| Which freezes a sheet has | Also at a year's end, in February, after they've started, and over many batches |
+| The date at the gym | Around midnight in three time zones, for requests, cancellations and the upcoming list |
+| Codes, tokens, and who may call each route | Examples, and each route as each kind of caller |
+| That no reply gives away another's freeze, or who is a member | One scene with the secret and one without, but see NOTES.md on ids. How long a reply takes isn't compared |
+| Races | Simulated between requests, cancellations and codes. test/two_servers.py races two built servers for a code and for the limit |
+| Crashes and retries | Simulated for a request, but not for a cancellation or an enrollment |
+| The largest possible membership | slow/most_freezes.sh, which the gate doesn't run |
