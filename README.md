@@ -88,6 +88,8 @@ Of the routes (src/freezes.stet, src/members.stet, src/report.stet and src/main.
 ### Where the proofs stop
 - They can't see what SQL does. Locking, saving, and reading the right rows in the right order are
   only tested, and so is the id in a booking's reply.
+- Those about views, cancellations and sheets are of the functions that do the work. That each route
+  calls them, and sends what they return, is only tested.
 - They take the caller and the date at the gym as given, and assume that no other program writes
   these tables.
 - They're about calls that return, so they don't rule out a panic or running out of time.
