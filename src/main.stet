@@ -16,6 +16,7 @@ import ./access { Role }
 import ./database
 import ./freezes
 import ./members
+import ./membership { Membership }
 import ./memberships
 import ./report
 import ./sessions
@@ -25,6 +26,9 @@ claim never uses Db.write except [memberships.update, members.enroll, sessions.c
 
 // Every change goes by the date at the gym, as it was read in the change's own transaction.
 claim before memberships.update(_, _, day, _) inside db.change { last freezes.today returned day }
+claim before memberships.keep_rules(_, day, _) inside db.change { last freezes.today returned day }
+claim before Membership.request(_, _, day) inside db.change { last freezes.today returned day }
+claim before Membership.cancel(_, _, day) inside db.change { last freezes.today returned day }
 
 fn add_routes(edit router: http.Router<Text>) {
   members.add_routes(edit router)
