@@ -76,6 +76,9 @@ fn request_freeze(me: Member, edit tx: Tx, new: NewFreeze) -> Answer {
     wanted.starts_on == new.starts_on and wanted.ends_on == new.ends_on
   }
 
+  // The route turns down nothing that's for the rules to decide, and hides none of their refusals.
+  claim if new.starts_on <= new.ends_on { memberships.update called }
+  claim if Membership.request failed _ { succeeds and result is :refused(_) }
   claim if succeeds and result is :refused(refused) {
     any Membership.request(_, _, _) failed Refusal(refusal) { tells_of(refused, refusal) }
   }
@@ -181,6 +184,12 @@ fn cancel(edit tx: Tx, member: Owner, id: Int) {
     memberships.update returned _ and Membership.cancel returned _
   }
 
+  claim memberships.update called
+  claim if Membership.cancel failed _ {
+    fails error.Error(sent)
+      and any Membership.cancel(_, _, _) failed CantCancel(reason) { gives_reason(sent, reason) }
+  }
+
   _ = memberships.update(edit tx, member, today(), (membership, today) => {
     membership.cancel(id, today)
   }) catch CantCancel(reason) {
@@ -189,11 +198,7 @@ fn cancel(edit tx: Tx, member: Owner, id: Int) {
 }
 
 fn as_error(reason: CantCancel) -> error.Error {
-  claim match reason {
-    :unknown => result.status == 404
-    :started => result.status == 409 and result.code == "started"
-    :later_freeze => result.status == 409 and result.code == "later_freeze"
-  }
+  claim gives_reason(result, reason)
 
   match reason {
     :unknown => error.not_found()
@@ -202,5 +207,13 @@ fn as_error(reason: CantCancel) -> error.Error {
       "a later freeze would be left outside the term, so cancel that one first",
       code: "later_freeze",
     )
+  }
+}
+
+spec fn gives_reason(sent: error.Error, reason: CantCancel) -> Bool {
+  match reason {
+    :unknown => sent.status == 404
+    :started => sent.status == 409 and sent.code == "started"
+    :later_freeze => sent.status == 409 and sent.code == "later_freeze"
   }
 }
