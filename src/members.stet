@@ -94,6 +94,8 @@ fn enroll(staff: Staff<Text>, edit tx: Tx, new: NewMember) -> Created<MemberView
       and is_billed_monthly(saved, new.starts_on, new.ends_on)
   }
 
+  claim if succeeds { memberships.create returned _ }
+
   error.check(new.starts_on <= new.ends_on, "the term ends before it starts", code: "bad_term")
   error.check(
     new.starts_on.months_until(new.ends_on) < max_term_years * 12,

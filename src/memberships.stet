@@ -34,6 +34,8 @@ pub fn create(edit tx: Tx, member: Owner, new: Membership) {
   proved require is_sound(new)
 
   _ = db_group.update(edit tx, key(member), unloaded, list_tables, Membership.is_valid, stored => {
+    claim identical(stored, new)
+
     stored = new
   })
 }
@@ -51,7 +53,15 @@ pub fn update<E>(
     unloaded,
     list_tables,
     Membership.is_valid,
-    stored => { keep_rules(edit stored, today, change) },
+    stored => {
+      // What's saved is what was loaded, changed only by way of `keep_rules`.
+      claim before keep_rules(given, _, _) { identical(given, old stored) }
+      claim if succeeds {
+        last keep_rules(kept, _, _) returned _ and identical(stored, kept)
+      }
+
+      keep_rules(edit stored, today, change)
+    },
   )
 
   saved
