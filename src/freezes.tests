@@ -1,5 +1,6 @@
 import tasks
-import server/scenarios { becomes_true, kill, move_clock, start }
+import time
+import server/scenarios { TestClient, becomes_true, kill, move_clock, set_peer, start, wait }
 import ./scenes { freeze, join, sign_in, staff, with_server }
 
 with scenarios
@@ -82,6 +83,44 @@ test "a freeze starts at the gym's midnight, for cancellations and the upcoming 
     expect staff().delete("/freezes/{id}").text_at("code") == "started"
     expect freeze(ann, first_day, first_day).text_at("code") == "too_soon"
   })
+}
+
+// Each trip to the database takes a second, and midnight falls in each of a change's trips in turn.
+// Only the last, which commits it, may run on into the freeze's first day.
+test "a freeze isn't booked or canceled by a change that's held up until its first day" {
+  set_time_limit(120s)
+  with_server(() => {
+    ann = join("ann", "2027-03-02", "2027-04-30")
+    is_booking = each(true, false)
+    if not is_booking {
+      expect freeze(ann, "2027-03-02", "2027-03-04").status() == 201
+    }
+
+    midnight = time.parse("2027-03-02T00:00:00Z") else panic("that's a time")
+    move_clock(midnight - 1m - Clock.now())
+    before = ann.get("/me").body
+    wait(midnight - 500ms - 1s * each(0..9) - Clock.now())
+    set_peer("sql", :slow(1s))
+    reply = book_or_cancel(ann, is_booking)
+    is_in_time = Clock.now() < midnight + 1s
+    set_peer("sql", :ok)
+
+    expect (reply.status() == if is_booking { 201 } else { 204 }) == is_in_time
+    expect (ann.get("/me").body != before) == is_in_time
+    if not is_in_time {
+      // They're told why, either at once or when they try again.
+      refused = if reply.status() == 503 { book_or_cancel(ann, is_booking) } else { reply }
+      expect refused.text_at("code") == if is_booking { "too_soon" } else { "started" }
+    }
+  })
+}
+
+fn book_or_cancel(member: TestClient, is_booking: Bool) -> scenarios.Reply {
+  if is_booking {
+    freeze(member, "2027-03-02", "2027-03-04")
+  } else {
+    member.delete("/me/freezes/1")
+  }
 }
 
 test "a freeze over the limit is offered the longest that fits, which is then accepted" {
