@@ -1,5 +1,7 @@
 // Calendar days, as numbers that the rules can add and compare.
+import settings
 import time { Date }
+import zone { Zone }
 
 // JSON and the database have it as a date, such as 2027-03-01.
 pub data Day { number: time.DayNumber }
@@ -16,6 +18,11 @@ pub Day is FromText {
 }
 
 pub fn Day.of(date: Date) -> Day { Day { number: date.day_number() } }
+
+// The date at the gym.
+pub fn Day.today() -> Day {
+  Day.of(settings.Given<Zone>.get().to_local(Clock.now()).date)
+}
 
 pub fn Day.date(self) -> Date { Date.from_day_number(@number) }
 

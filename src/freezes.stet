@@ -2,9 +2,7 @@
 import error
 import json { Json }
 import maps
-import settings
 import sql { Row }
-import zone { Zone }
 import server/auth { Owner }
 import server/db { Page, Tx }
 import server/http { Reply, Staff }
@@ -27,11 +25,6 @@ pub fn add_routes(edit router: http.Router<Text>) {
     changes.change("DELETE /me/freezes/:id", cancel_own)
     changes.change("DELETE /freezes/:id", cancel_as_staff)
   })
-}
-
-// The date at the gym.
-fn today() -> Day {
-  Day.of(settings.Given<Zone>.get().to_local(Clock.now()).date)
 }
 
 // ## Requesting
@@ -96,7 +89,7 @@ fn request_freeze(me: Member, edit tx: Tx, new: NewFreeze) -> Answer {
 
   error.check(new.starts_on <= new.ends_on, "the freeze ends before it starts", code: "bad_dates")
   wanted = Freeze { starts_on: new.starts_on, ends_on: new.ends_on }
-  saved = memberships.update(edit tx, me.owner, today(), (membership, today) => {
+  saved = memberships.update(edit tx, me.owner, Day.today(), (membership, today) => {
     membership.request(wanted, today)
   }) catch Refusal(refusal) {
     return :refused(explain(refusal))
@@ -163,7 +156,7 @@ data Upcoming is Json, Row {
 
 // Lists the freezes that haven't started, soonest first.
 fn list_upcoming(staff: Staff<Text>, paging: owned.Wanted<100>) -> Page<Upcoming> {
-  upcoming = access.all_freezes(staff).where("starts_on > {today()}")
+  upcoming = access.all_freezes(staff).where("starts_on > {Day.today()}")
   db.page<Upcoming>(upcoming, "starts_on, id", paging.page())
 }
 
@@ -190,7 +183,7 @@ fn cancel(edit tx: Tx, member: Owner, id: Int) {
       and any Membership.cancel(_, _, _) failed CantCancel(reason) { gives_reason(sent, reason) }
   }
 
-  _ = memberships.update(edit tx, member, today(), (membership, today) => {
+  _ = memberships.update(edit tx, member, Day.today(), (membership, today) => {
     membership.cancel(id, today)
   }) catch CantCancel(reason) {
     fail as_error(reason)

@@ -14,6 +14,7 @@ import server/http
 import server/mail
 import ./access { Role }
 import ./database
+import ./day { Day }
 import ./freezes
 import ./members
 import ./membership { Membership }
@@ -25,10 +26,10 @@ import ./sessions
 claim never uses Db.write except [memberships.update, members.enroll, sessions.confirm_code]
 
 // Every change goes by the date at the gym, as it was read in the change's own transaction.
-claim before memberships.update(_, _, day, _) inside db.change { last freezes.today returned day }
-claim before memberships.keep_rules(_, day, _) inside db.change { last freezes.today returned day }
-claim before Membership.request(_, _, day) inside db.change { last freezes.today returned day }
-claim before Membership.cancel(_, _, day) inside db.change { last freezes.today returned day }
+claim before memberships.update(_, _, day, _) inside db.change { last Day.today returned day }
+claim before memberships.keep_rules(_, day, _) inside db.change { last Day.today returned day }
+claim before Membership.request(_, _, day) inside db.change { last Day.today returned day }
+claim before Membership.cancel(_, _, day) inside db.change { last Day.today returned day }
 
 fn add_routes(edit router: http.Router<Text>) {
   members.add_routes(edit router)

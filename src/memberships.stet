@@ -47,6 +47,13 @@ pub fn update<E>(
   today: Day,
   change: pure fn(edit Membership, Day) fails E,
 ) -> Membership {
+  // Once its rows have been written, it's still the day that the change went by.
+  claim if succeeds {
+    any keep_rules(_, day, _) returned _ {
+      after db_group.update returned _ { Day.today returned day }
+    }
+  }
+
   (_, saved) = db_group.update(
     edit tx,
     key(member),
