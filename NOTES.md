@@ -42,6 +42,8 @@
   `outside_term`, `overlaps` and `over_limit`. For a cancellation, `started` comes first.
 - Freezes that are booked for later count toward the limit, as past ones do.
 - A freeze has started once it's its first day at the gym. It can't be shortened after that.
+- A booking or a cancellation that's still being saved at the gym's midnight is undone, and gets
+  503. Sent again, it goes by the new date. Only one whose commit is under way can land after midnight.
 - A canceled freeze is deleted, so it's in no list or sheet. The member isn't mailed about it.
 - A month's sheet has every freeze with a day in that month, whether or not it has started, and
   gives both its whole length and its days in the month.

@@ -99,9 +99,10 @@ test "a freeze isn't booked or canceled by a change that's held up until its fir
     midnight = time.parse("2027-03-02T00:00:00Z") else panic("that's a time")
     move_clock(midnight - 1m - Clock.now())
     before = ann.get("/me").body
-    wait(midnight - 500ms - 1s * each(0..9) - Clock.now())
+    sender = if each(false, true) { ann.with_header("idempotency-key", "k") } else { copy ann }
+    wait(midnight - 500ms - 1s * each(0..10) - Clock.now())
     set_peer("sql", :slow(1s))
-    reply = book_or_cancel(ann, is_booking)
+    reply = book_or_cancel(sender, is_booking)
     is_in_time = Clock.now() < midnight + 1s
     set_peer("sql", :ok)
 
@@ -109,7 +110,7 @@ test "a freeze isn't booked or canceled by a change that's held up until its fir
     expect (ann.get("/me").body != before) == is_in_time
     if not is_in_time {
       // They're told why, either at once or when they try again.
-      refused = if reply.status() == 503 { book_or_cancel(ann, is_booking) } else { reply }
+      refused = if reply.status() == 503 { book_or_cancel(sender, is_booking) } else { reply }
       expect refused.text_at("code") == if is_booking { "too_soon" } else { "started" }
     }
   })

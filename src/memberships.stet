@@ -71,6 +71,10 @@ pub fn update<E>(
     },
   )
 
+  // Waiting for the lock or the database may have taken it past midnight, when a freeze starts and
+  // a bill comes due. Failing rolls it back, and a retry is judged by the new date.
+  if Day.today() != today { fail error.unavailable("the day ended during the change") }
+
   saved
 }
 
