@@ -2,8 +2,14 @@
 
 ## Open questions
 - **How does a membership get here?** SPEC.md doesn't say. Staff enroll each member with a term, and
-  billing is monthly from its first day. There's no way yet to renew a term or to change an address,
-  and an address can be enrolled only once.
+  billing is monthly from its first day.
+- **Should staff be able to renew, correct or end a membership?** They can't, and an address can be
+  enrolled only once. So a member who renews can't freeze again under the same address, a mistyped
+  term stays wrong, and whoever owns a mistyped address can sign in as that member. Each would take
+  a new route, and a rule for the freezes and bills that are already there.
+- **Is a bill due on a term's last day?** It is, if that's a monthly date. So a year from January 15
+  to January 15 has 13 bills, and so has one from 2028-02-29 to 2029-02-28. The alternative is to
+  leave that bill out.
 - **What if a billing date is moved into, or past, a freeze that was booked earlier?** Moving it by
   the new freeze's days alone could leave it inside the other, which SPEC.md forbids. So it moves by
   that freeze's days too, and the order in which freezes were booked makes no difference.
@@ -17,6 +23,13 @@
 - **May a member know how busy the gym is?** Members and freezes are numbered in order, so a member's
   own ids tell them about how many of each the gym has had. They don't tell whose, or for which
   days. Hiding that would take random ids.
+- **May a month's sheet be downloaded before the month is over?** It may, and nothing marks it as
+  unfinished, though the rest of its freezes can still be booked or canceled. It could be refused.
+- **How often may a member book and cancel?** There's no limit. A booking with an idempotency key
+  keeps up to some 3 KB for a day, so one member's script could add gigabytes. A rate limit would
+  stop that.
+- **Should `/healthz` fail while the database is down?** It doesn't, though every other route then
+  gets 503. If it did, a monitor would notice, and a load balancer would drop all servers at once.
 
 ## Rules that must always hold
 1. Nobody is frozen for more than 90 days in any 365 days in a row.
@@ -51,5 +64,7 @@
 - A code lasts an hour, and using it ends the address's other codes. Each server mails an address
   about five an hour at most. Asking for one gets the same reply whether or not the address is a
   member's.
+- One IP address may ask for about 600 codes an hour, and try as many. After that it gets 429.
+- A retry with an idempotency key gets the first reply, even if that freeze has since been canceled.
 - A token lasts 24 hours, and a member's new token ends their last one.
 - The staff share one token, and can't request a freeze for a member.

@@ -15,6 +15,7 @@ Build it with `stet build`, which writes tmp/main, or for production with `stet 
 | `SMTP_LOGIN` | user:password@HOST, if the relay needs a login |
 | `TIME_ZONE` | The gym's, such as Europe/Berlin. The default is UTC |
 | `HOST`, `PORT`, `HOSTS` | Where it listens (127.0.0.1:8080), and the names that it answers to |
+| `STET_BEHIND_PROXY` | Set it to `https` behind a proxy that ends TLS. Otherwise all callers share one limit on codes, and a stranger can stop everyone from signing in |
 
 To try it on a development database:
 
@@ -43,7 +44,7 @@ Then, in another terminal, with CODE from the server's log and TOKEN from the th
 | Staff | `GET /freezes` | Lists the freezes that haven't started, soonest first |
 | Staff | `DELETE /freezes/:id` | Cancels any freeze before it starts |
 | Staff | `GET /freezes.csv?month=2030-04` | Downloads a month's freezes for the accountant |
-| Anyone | `GET /healthz` | Says whether the server is ready |
+| Anyone | `GET /healthz` | Says whether the server is taking requests. It doesn't check the database |
 
 A list has up to 100 `items`. For more, pass its `next` as `?after=`. To retry an enrollment, a
 freeze or a cancellation safely, send an `Idempotency-Key` header.
@@ -76,11 +77,15 @@ src/membership.stet and `keep_rules` in src/memberships.stet):
 - No freeze that has started, and no billing date that has come, is added, removed or moved.
 
 Of the routes (src/freezes.stet, src/members.stet, src/report.stet and src/main.stet):
-- A request goes to the caller's membership, with the dates that they sent. Each change is given the
-  date that `today()` read in its own transaction.
+- A request goes to the caller's membership, with the dates that they sent. Unless it ends before it
+  starts, the route leaves the decision to the rules.
+- The rules go by the date that was read in the change's own transaction. That it's still that date
+  once the rows are written is checked on every change.
+- What's handed over for saving is just what the rules made of the membership, or the new one.
 - A refused request's reply is a 409 with the rules' own reason and offer. A booking's is a 201 with
   the dates that were sent, and the term's end and billing dates that came back from saving it.
-- A cancellation is only reported as done if the rules accepted it.
+- A cancellation is only reported as done if the rules accepted it. If they refuse it, the reply has
+  their reason.
 - `GET /me` and `GET /members/:id` show the term, billing dates and freezes just as they were read.
 - A sheet's row counts exactly those days of its freeze that fall in the month that was asked for.
   Finding the month's freezes is only tested.
@@ -91,7 +96,7 @@ Of the routes (src/freezes.stet, src/members.stet, src/report.stet and src/main.
 - Those about views, cancellations and sheets are of the functions that do the work. That each route
   calls them, and sends what they return, is only tested.
 - They take the caller and the date at the gym as given, and assume that no other program writes
-  these tables.
+  these tables. Reading a date from JSON or SQL, and writing one, are only tested.
 - They're about calls that return, so they don't rule out a panic or running out of time.
 
 ### Checked at each save
@@ -104,7 +109,7 @@ memberships that keep those rules, with their freezes apart and within the term.
 |-|-|
 | Saved rows, replies, lists and sheets | Compared with a day-by-day model, through requests, cancellations, restarts and passing days (src/whole_gym.tests) |
 | Which freezes a sheet has | Also at a year's end, in February, after they've started, and over many batches |
-| The date at the gym | Around midnight in three time zones, for requests, cancellations and the upcoming list |
+| The date at the gym | Around midnight in three time zones, for requests, cancellations and the upcoming list. Also with midnight falling at each step of a slow change |
 | Codes, tokens, and who may call each route | Examples, and each route as each kind of caller |
 | That no reply gives away another's freeze, or who is a member | One scene with the secret and one without, but see NOTES.md on ids. How long a reply takes isn't compared |
 | Races | Simulated between requests, cancellations and codes. test/two_servers.py races two built servers for a code and for the limit |
