@@ -76,7 +76,8 @@ src/membership.stet and `keep_rules` in src/memberships.stet):
   before it starts, and canceling one that was just booked puts every date back.
 - No freeze that has started, and no billing date that has come, is added, removed or moved.
 
-Of the routes (src/freezes.stet, src/members.stet, src/report.stet and src/main.stet):
+Of the routes (src/freezes.stet, src/members.stet, src/memberships.stet, src/report.stet and
+src/main.stet):
 - A request goes to the caller's membership, with the dates that they sent. Unless it ends before it
   starts, the route leaves the decision to the rules.
 - The rules go by the date that was read in the change's own transaction. That it's still that date
