@@ -10,7 +10,7 @@ import server/owned
 import server/row_ids { Id }
 import server/verbs { Verbs }
 import ./access { Member, Members }
-import ./day { Day }
+import ./day { Day, Month }
 import ./email { Email }
 import ./membership { Membership, is_billed_monthly }
 import ./memberships
@@ -32,7 +32,7 @@ type Name = Text where 1 <= it.char_count() <= 200
 // A term includes both of its dates.
 data NewMember is Json { name: Name, email: Email, starts_on: TermDate, ends_on: TermDate }
 
-data Profile is Json, Row { id: Id<Members>, name: Text, email: Email }
+data Profile is Json, Row { id: Id<Members>, name: Text, email: Email, ends_on: Day }
 
 data FreezeView is Json { id: Int, starts_on: Day, ends_on: Day, days: Int }
 
@@ -115,8 +115,18 @@ fn enroll(staff: Staff<Text>, edit tx: Tx, new: NewMember) -> Created<MemberView
   Created(view(edit tx, member))
 }
 
-fn list_members(staff: Staff<Text>, paging: owned.Wanted<100>) -> Page<Profile> {
-  db.page<Profile>(access.all_members(staff), "id", paging.page())
+// An empty value gets 400, so that a blank search doesn't pass for a match with the first member.
+data Filters { ending: Month?, email: Email? }
+Filters is http.Query { null_is_none = false }
+
+fn list_members(staff: Staff<Text>, filters: Filters, paging: owned.Wanted<100>) -> Page<Profile> {
+  var members = access.all_members(staff)
+  if filters.ending is some(month) {
+    members = members.where("ends_on between {month.first_day()} and {month.last_day()}")
+  }
+
+  if filters.email is some(email) { members = members.where("email = {email}") }
+  db.page<Profile>(members, "id", paging.page())
 }
 
 fn show_member(staff: Staff<Text>, edit tx: Tx, id: Id<Members>) -> MemberView {

@@ -50,3 +50,52 @@ test "an address that can't be sent a code isn't enrolled" {
     }
   })
 }
+
+fn listed(query: Str) -> List<Text> {
+  page = staff().get("/members?{query}")
+  List.filled_by(page.int_at("items.size"), at => page.text_at("items.{at}.name"))
+}
+
+test "staff list the members whose term ends in a month, as freezes have left it" {
+  with_server(() => {
+    for (name, ends_on) in [("ann", "2028-02-29"), ("bo", "2028-03-01"), ("cy", "2028-02-01")] {
+      _ = scenes.enroll(name, "2027-01-15", ends_on)
+    }
+
+    di = scenes.join("di", "2027-01-15", "2028-01-31")
+    expect listed("ending=2028-02") == ["ann", "cy"] and listed("ending=2028-01") == ["di"]
+    expect listed("ending=2027-02").is_empty() and listed("ending=9999-12").is_empty()
+
+    _ = scenes.freeze(di, "2027-04-01", "2027-04-02")
+    expect listed("ending=2028-01").is_empty()
+    page = staff().get("/members?ending=2028-02&limit=2")
+    expect page.int_at("items.size") == 2
+    expect staff().get("/members?ending=2028-02&after={page.text_at("next")}").json_at("items")
+      == `[{"id":4,"name":"di","email":"di@example.com","ends_on":"2028-02-02"}]`
+  })
+}
+
+test "staff find a member by their whole address, in any case of letters" {
+  with_server(() => {
+    for name in ["ann", "joann", "a+n", "a_n"] { _ = scenes.enroll(name) }
+    expect listed("email=ANN@Example.com") == ["ann"] and listed("email=bo@example.com").is_empty()
+    expect listed("email=a%2Bn@example.com") == ["a+n"]
+    expect listed("email=a_n@example.com") == ["a_n"]
+    expect listed("email=ann@example.com&ending=2028-01") == ["ann"]
+    expect listed("email=ann@example.com&ending=2028-02").is_empty()
+  })
+}
+
+test "a malformed month or address is refused" {
+  with_server(() => {
+    for month in ["2031-13", "2031-01-01", "0000-12", ""] {
+      refused = staff().get("/members?ending={month}")
+      expect refused.status() == 400 and refused.text_at("field") == "ending"
+    }
+
+    for email in ["ann", "ann@example", ""] {
+      refused = staff().get("/members?email={email}")
+      expect refused.status() == 400 and refused.text_at("field") == "email"
+    }
+  })
+}

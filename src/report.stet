@@ -7,7 +7,7 @@ import server/sheets
 import server/verbs { Verbs }
 import ./access { FreezeOfMember }
 import ./calendar { Freeze }
-import ./day { Day }
+import ./day { Day, Month }
 
 pub fn add_routes(edit router: http.Router<Text>) {
   router.read("GET /freezes.csv", download_month)
@@ -16,9 +16,6 @@ pub fn add_routes(edit router: http.Router<Text>) {
 const header: List<Text> = [
   "freeze_id", "member_id", "name", "email", "starts_on", "ends_on", "days", "days_in_month",
 ]
-
-// Postgres has no year 0.
-type Month = YearMonth where it.year >= 1, "must be in the year 1 or later"
 
 data Wanted is http.Query { month: Month }
 
