@@ -78,6 +78,14 @@ Freezes is tables.OfMember {
   member_column = "member_id"
 }
 
+pub type Renewals {}
+
+Renewals is tables.OfMember {
+  name = "renewal"
+  member_column = "member_id"
+  fixed = ["months", "starts_on", "original_ends_on"]
+}
+
 pub type Sessions {}
 
 Sessions is tables.OfMember {
@@ -111,6 +119,8 @@ pub fn own_row(member: Owner) -> sql.Writable<Members> { Members.writable(member
 pub fn own_bills(member: Owner) -> sql.Writable<Bills> { Bills.writable(member) }
 
 pub fn own_freezes(member: Owner) -> sql.Writable<Freezes> { Freezes.writable(member) }
+
+pub fn own_renewals(member: Owner) -> sql.Writable<Renewals> { Renewals.writable(member) }
 
 // ## Staff
 

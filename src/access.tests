@@ -8,8 +8,9 @@ with scenarios
 fn set_up_member(name: Str) -> Customer {
   member = join(name)
   for month in ["04", "05", "06"] { _ = freeze(member, "2027-{month}-01", "2027-{month}-05") }
+  _ = scenes.renew(member.get("/me").int_at("id"), 2)
   _ = staff().get("/freezes.csv?month=2027-04")
-  _ = staff().get("/members?ending=2028-01&email={name}@example.com")
+  _ = staff().get("/members?ending=2028-03&email={name}@example.com")
   Customer {
     people: [member],
     staff: [staff()],

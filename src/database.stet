@@ -63,5 +63,21 @@ pub Migrations is db.Schema {
         """,
     ),
     db.step("index_freeze_starts", "create index freeze_by_start on freeze_period (starts_on, id)"),
+    // Its three dates are those of the term as it would be without the renewal. An older build
+    // wouldn't move them with the freezes, so it must not start.
+    db.step(
+      "create_renewal",
+      """
+        create table renewal (
+          id bigserial primary key,
+          member_id bigint not null references member,
+          months bigint not null check (months between 1 and 120),
+          starts_on date not null,
+          original_ends_on date not null,
+          ends_on date not null,
+          check (starts_on <= original_ends_on and original_ends_on <= ends_on));
+        create index renewal_by_member on renewal (member_id, id)
+        """,
+    ).block_rollback(),
   ]
 }

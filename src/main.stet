@@ -19,6 +19,7 @@ import ./freezes
 import ./members
 import ./membership { Membership }
 import ./memberships
+import ./renewals
 import ./report
 import ./sessions
 
@@ -30,11 +31,13 @@ claim before memberships.update(_, _, day, _) inside db.change { last Day.today 
 claim before memberships.keep_rules(_, day, _) inside db.change { last Day.today returned day }
 claim before Membership.request(_, _, day) inside db.change { last Day.today returned day }
 claim before Membership.cancel(_, _, day) inside db.change { last Day.today returned day }
+claim before Membership.renew(_, _, day) inside db.change { last Day.today returned day }
 
 fn add_routes(edit router: http.Router<Text>) {
   members.add_routes(edit router)
   sessions.add_routes(edit router)
   freezes.add_routes(edit router)
+  renewals.add_routes(edit router)
   report.add_routes(edit router)
   router.health("/healthz", () => true)
 }

@@ -32,11 +32,14 @@ type Name = Text where 1 <= it.char_count() <= 200
 // A term includes both of its dates.
 data NewMember is Json { name: Name, email: Email, starts_on: TermDate, ends_on: TermDate }
 
-data Profile is Json, Row { id: Id<Members>, name: Text, email: Email, ends_on: Day }
+pub data Profile is Json, Row { id: Id<Members>, name: Text, email: Email, ends_on: Day }
 
-data FreezeView is Json { id: Int, starts_on: Day, ends_on: Day, days: Int }
+pub data FreezeView is Json { id: Int, starts_on: Day, ends_on: Day, days: Int }
 
-data MemberView is Json {
+// Its id isn't an `Id`, or a retry would get 409 once the renewal had been taken back.
+pub data RenewalView is Json { id: Int, months: Int }
+
+pub data MemberView is Json {
   id: Id<Members>,
   name: Text,
   email: Email,
@@ -45,6 +48,7 @@ data MemberView is Json {
   ends_on: Day,
   billing_dates: List<Day>,
   freezes: List<FreezeView>,
+  renewals: List<RenewalView>,
 }
 
 fn view(edit tx: Tx, member: Owner) -> MemberView {
@@ -53,8 +57,23 @@ fn view(edit tx: Tx, member: Owner) -> MemberView {
     any memberships.find(_, _) returned stored { shows(result, stored) }
   }
 
-  profile = error.found(tx.one<Profile>("select * from {access.own_row(member)}"))
-  membership = memberships.find(edit tx, member)
+  view_of(find_profile(edit tx, member), memberships.find(edit tx, member))
+}
+
+pub fn find_profile(edit tx: Tx, member: Owner) -> Profile {
+  error.found(tx.one<Profile>("select * from {access.own_row(member)}"))
+}
+
+pub fn view_of(profile: Profile, membership: Membership) -> MemberView {
+  claim shows(result, membership)
+
+  freezes = membership.freezes.map((id, freeze) => FreezeView {
+    id,
+    starts_on: freeze.starts_on,
+    ends_on: freeze.ends_on,
+    days: freeze.days(),
+  })
+
   MemberView {
     id: profile.id,
     name: profile.name,
@@ -63,27 +82,32 @@ fn view(edit tx: Tx, member: Owner) -> MemberView {
     original_ends_on: membership.term.original_ends_on,
     ends_on: membership.term.ends_on,
     billing_dates: membership.billing_dates(),
-    freezes: membership.freezes.map((id, freeze) => FreezeView {
-      id,
-      starts_on: freeze.starts_on,
-      ends_on: freeze.ends_on,
-      days: freeze.days(),
-    }),
+    freezes: freezes.sorted_by(freeze => freeze.starts_on),
+    renewals: membership.renewals.map((id, renewal) => RenewalView { id, months: renewal.months }),
   }
 }
 
-spec fn shows(view: MemberView, membership: Membership) -> Bool {
+pub spec fn shows(view: MemberView, membership: Membership) -> Bool {
   view.starts_on == membership.term.starts_on
     and view.original_ends_on == membership.term.original_ends_on
     and view.ends_on == membership.term.ends_on
     and view.billing_dates == membership.bills.values().map(bill => bill.due_on)
     and view.freezes.size == membership.freezes.size
-    and every at in 0..view.freezes.size {
-      (shown, freeze) = (view.freezes[at], membership.freezes.values()[at])
-      shown.id == membership.freezes.keys()[at]
-        and shown.starts_on == freeze.starts_on
-        and shown.ends_on == freeze.ends_on
-        and shown.days == freeze.ends_on.number - freeze.starts_on.number + 1
+    and (every id, freeze in membership.freezes {
+      any shown in view.freezes {
+        shown.id == id
+          and shown.starts_on == freeze.starts_on
+          and shown.ends_on == freeze.ends_on
+          and shown.days == freeze.ends_on.number - freeze.starts_on.number + 1
+      }
+    })
+    and (every at in 1..view.freezes.size {
+      view.freezes[at - 1].starts_on <= view.freezes[at].starts_on
+    })
+    and view.renewals.size == membership.renewals.size
+    and every at, shown in view.renewals {
+      shown.id == membership.renewals.keys()[at]
+        and shown.months == membership.renewals.values()[at].months
     }
 }
 

@@ -1,5 +1,5 @@
 // One member's term, billing dates and freezes, and the rules about them.
-part guarantees
+part guarantees, renewal
 
 import maps
 import sql { Row }
@@ -13,8 +13,13 @@ pub data Term is Row { starts_on: Day, original_ends_on: Day, ends_on: Day }
 // `original_on` is when it would be due with no freezes.
 pub data Bill is Row { original_on: Day, due_on: Day }
 
-// Bills are numbered from 1, in the order of their dates.
-pub data Membership { term: Term, bills: Map<Int, Bill> = Map(), freezes: Calendar = Map() }
+// Bills are numbered from 1, in the order of their dates. Renewals are oldest first, by their ids.
+pub data Membership {
+  term: Term,
+  bills: Map<Int, Bill> = Map(),
+  freezes: Calendar = Map(),
+  renewals: Map<Int, Renewal> = Map(),
+}
 
 // Returns a membership that's billed on its first day, and monthly from then to its last.
 pub fn Membership.new(starts_on: Date, ends_on: Date) -> Membership {
@@ -171,6 +176,9 @@ fn Membership.reschedule(edit self) {
 
   @term.ends_on = @term.original_ends_on.plus(calendar.total_days(@freezes))
   for _, edit bill in @bills { bill.due_on = calendar.moved(@freezes, bill.original_on) }
+  for _, edit renewal in @renewals {
+    renewal.previous.ends_on = calendar.moved(@freezes, renewal.previous.original_ends_on)
+  }
 }
 
 // ## What has to hold
@@ -228,7 +236,7 @@ fn are_moved(bills: Map<Int, Bill>, freezes: Calendar) -> Bool {
 
 // A new membership is sound, and each change keeps it so.
 pub spec fn is_sound(membership: Membership) -> Bool {
-  Membership { term, bills, freezes } = membership
+  Membership { term, bills, freezes, .. } = membership
   term.ends_on.number == term.original_ends_on.number + calendar.total_days(freezes)
     and are_within(freezes, term)
     and are_apart(freezes)

@@ -7,18 +7,20 @@ import server/db_group
 import ./access
 import ./calendar { Freeze }
 import ./day { Day }
-import ./membership { Bill, Membership, Term, is_sound, keeps_past }
+import ./membership { Bill, Membership, Renewal, Term, is_sound, keeps_past }
 
 fn list_tables(edit membership: Membership, edit tables: db_group.Tables) {
   tables.required_row("member (id)", edit membership.term)
   tables.rows("bill (member_id, number)", edit membership.bills)
   tables.rows("freeze_period (member_id, id)", edit membership.freezes)
+  tables.rows("renewal (member_id, id)", edit membership.renewals)
 }
 
 fn key(member: Owner) -> db_group.Key {
   db_group.owned_tables(access.own_row(member))
     .with_table(access.own_bills(member))
     .with_table(access.own_freezes(member))
+    .with_table(access.own_renewals(member))
     .key([])
 }
 
@@ -93,15 +95,18 @@ fn keep_rules<E>(
 
 data NumberedBill is Row { number: Int, bill: Bill }
 data NumberedFreeze is Row { id: Int, freeze: Freeze }
+data NumberedRenewal is Row { id: Int, renewal: Renewal }
 
 // Reads a membership without locking it.
 pub fn find(edit tx: Tx, member: Owner) -> Membership {
   term = error.found(tx.one<Term>("select * from {access.own_row(member)}"))
   bills = tx.all<NumberedBill>("select * from {access.own_bills(member)} order by number")
-  freezes = tx.all<NumberedFreeze>("select * from {access.own_freezes(member)} order by starts_on")
+  freezes = tx.all<NumberedFreeze>("select * from {access.own_freezes(member)} order by id")
+  renewals = tx.all<NumberedRenewal>("select * from {access.own_renewals(member)} order by id")
   Membership {
     term,
     bills: Map.of(bills, row => (row.number, row.bill)),
     freezes: Map.of(freezes, row => (row.id, row.freeze)),
+    renewals: Map.of(renewals, row => (row.id, row.renewal)),
   }
 }

@@ -74,3 +74,7 @@ pub fn freeze(member: TestClient, starts_on: Str, ends_on: Str) -> Reply {
   body = json.object().put("starts_on", starts_on).put("ends_on", ends_on).finish()
   member.post("/me/freezes", body)
 }
+
+pub fn renew(member_id: Int, months: Int, by: TestClient = staff()) -> Reply {
+  by.post("/members/{member_id}/renewals", json.object().put("months", months).finish())
+}

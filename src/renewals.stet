@@ -1,0 +1,45 @@
+// The routes for renewals, which are all for staff.
+import error
+import json { Json }
+import server/db { Tx }
+import server/http { Created, Staff }
+import server/row_ids { Id }
+import server/verbs { Verbs }
+import ./access { Members }
+import ./day { Day }
+import ./members { MemberView }
+import ./membership { CantRenew, Months }
+import ./memberships
+
+pub fn add_routes(edit router: http.Router<Text>) {
+  // They take as long as a change to a freeze does.
+  router.with(http.Options { cpu: 2s }, changes => {
+    changes.change("POST /members/:id/renewals", renew)
+  })
+}
+
+data NewRenewal is Json { months: Months }
+
+fn renew(staff: Staff<Text>, edit tx: Tx, id: Id<Members>, new: NewRenewal) -> Created<MemberView> {
+  member = access.member_for_staff(staff, id)
+
+  // Nothing is read after the update, or a slow read could take the commit past midnight.
+  profile = members.find_profile(edit tx, member)
+  saved = memberships.update(edit tx, member, Day.today(), (membership, today) => {
+    membership.renew(new.months, today)
+  }) catch CantRenew(reason) {
+    fail not_renewed(reason)
+  }
+
+  Created(members.view_of(profile, saved))
+}
+
+fn not_renewed(reason: CantRenew) -> error.Error {
+  match reason {
+    :term_ended => error.conflict("the term is over", code: "term_ended")
+    :too_long => error.conflict(
+      "that would leave more than 120 billing dates to come, or end after 2999",
+      code: "too_long",
+    )
+  }
+}
