@@ -83,7 +83,7 @@ pub type Renewals {}
 Renewals is tables.OfMember {
   name = "renewal"
   member_column = "member_id"
-  fixed = ["months", "starts_on", "original_ends_on"]
+  fixed = ["months", "new_term_on", "starts_on", "original_ends_on"]
 }
 
 pub type Sessions {}

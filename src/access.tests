@@ -9,6 +9,8 @@ fn set_up_member(name: Str) -> Customer {
   member = join(name)
   for month in ["04", "05", "06"] { _ = freeze(member, "2027-{month}-01", "2027-{month}-05") }
   _ = scenes.renew(member.get("/me").int_at("id"), 2)
+  lapsed = scenes.enroll("{name}.lapsed", "2026-01-01", "2026-01-31")
+  _ = scenes.renew(lapsed.int_at("id"), 1, "2027-04-01")
   _ = staff().get("/freezes.csv?month=2027-04")
   _ = staff().get("/members?ending=2028-03&email={name}@example.com")
   Customer {

@@ -32,30 +32,36 @@ pub fn is_frozen(freezes: Calendar, day: Int) -> Bool {
   any _, freeze in freezes { freeze.covers(day) }
 }
 
-pub fn total_days(freezes: Calendar) -> i128 { maps.sum(freezes, freeze => freeze.days()) }
-
 // ## Moving a date
+// `since` is the first day of the date's term. Freezes that were over by then move nothing.
+
+pub fn total_days(freezes: Calendar, since: Day) -> i128 {
+  maps.sum(freezes, freeze => if since <= freeze.ends_on { freeze.days() } else { 0 })
+}
 
 // Adds up the whole of each freeze that starts on or before `day`.
-pub fn days_begun_by(freezes: Calendar, day: Int) -> i128 {
-  claim result == begun_total(freezes.values(), day)
+pub fn days_begun_by(freezes: Calendar, since: Day, day: Int) -> i128 {
+  claim result == begun_total(freezes.values(), since, day)
 
-  maps.sum(freezes, freeze => if freeze.starts_on.number <= day { freeze.days() } else { 0 })
+  maps.sum(freezes, freeze => {
+    if since <= freeze.ends_on and freeze.starts_on.number <= day { freeze.days() } else { 0 }
+  })
 }
 
 // Returns the day that the freezes move `original` to. Moving past one freeze may reach another,
 // so it goes on until no more are reached.
-pub fn moved(freezes: Calendar, original: Day) -> Day {
-  claim is_moved_to(freezes, original.number, result.number)
+pub fn moved(freezes: Calendar, since: Day, original: Day) -> Day {
+  claim is_moved_to(freezes, since, original.number, result.number)
 
   var day = original
   loop {
     // It never passes a day that would have done, so it stops at the first.
     invariant every earlier: Int {
-      earlier >= day.number or earlier < original.number + begun_total(freezes.values(), earlier)
+      earlier >= day.number
+        or earlier < original.number + begun_total(freezes.values(), since, earlier)
     }
 
-    next = original.plus(days_begun_by(freezes, day.number))
+    next = original.plus(days_begun_by(freezes, since, day.number))
     if next == day { return day }
     day = next
   }
@@ -165,8 +171,8 @@ pub spec fn fits(freezes: Calendar, start: Int, days: Int) -> Bool {
     and every first: Int { window_has_room(freezes, first, start, days) }
 }
 
-pub spec fn begun_total(freezes: [Freeze], day: Int) -> Int {
-  freezes.sum(freeze => if freeze.starts_on.number <= day {
+pub spec fn begun_total(freezes: [Freeze], since: Day, day: Int) -> Int {
+  freezes.sum(freeze => if since <= freeze.ends_on and freeze.starts_on.number <= day {
     freeze.ends_on.number - freeze.starts_on.number + 1
   } else {
     0
@@ -174,30 +180,30 @@ pub spec fn begun_total(freezes: [Freeze], day: Int) -> Int {
 }
 
 // Whether `day` is the first that's `original` plus the freezes that have begun by then.
-pub spec fn is_moved_to(freezes: Calendar, original: Int, day: Int) -> Bool {
-  day == original + begun_total(freezes.values(), day) and every earlier: Int {
-    earlier >= day or earlier < original + begun_total(freezes.values(), earlier)
+pub spec fn is_moved_to(freezes: Calendar, since: Day, original: Int, day: Int) -> Bool {
+  day == original + begun_total(freezes.values(), since, day) and every earlier: Int {
+    earlier >= day or earlier < original + begun_total(freezes.values(), since, earlier)
   }
 }
 
 // ## Lemmas
 
-proof fn begun_total_grows(freezes: [Freeze], earlier: Int, later: Int) {
-  about begun_total(freezes, earlier), begun_total(freezes, later)
+proof fn begun_total_grows(freezes: [Freeze], since: Day, earlier: Int, later: Int) {
+  about begun_total(freezes, since, earlier), begun_total(freezes, since, later)
   claim if earlier <= later {
-    0 <= begun_total(freezes, earlier) <= begun_total(freezes, later)
+    0 <= begun_total(freezes, since, earlier) <= begun_total(freezes, since, later)
   }
 }
 
-proof fn begun_total_jumps(freezes: [Freeze], freeze: Freeze, day: Int) {
-  require freezes.has(freeze), freeze.starts_on.number <= day
-  claim begun_total(freezes, freeze.starts_on.number - 1) + freeze.days()
-    <= begun_total(freezes, day)
+proof fn begun_total_jumps(freezes: [Freeze], since: Day, freeze: Freeze, day: Int) {
+  require freezes.has(freeze), since <= freeze.ends_on, freeze.starts_on.number <= day
+  claim begun_total(freezes, since, freeze.starts_on.number - 1) + freeze.days()
+    <= begun_total(freezes, since, day)
 }
 
 // If the day were frozen, the day before that freeze would have come too late already.
-pub proof fn moved_day_is_not_frozen(freezes: Calendar, original: Int, day: Int) {
-  require is_moved_to(freezes, original, day)
+pub proof fn moved_day_is_not_frozen(freezes: Calendar, since: Day, original: Int, day: Int) {
+  require is_moved_to(freezes, since, original, day), since.number <= original
   claim every _, freeze in freezes {
     not (freeze.starts_on.number <= day <= freeze.ends_on.number)
   }
@@ -205,18 +211,21 @@ pub proof fn moved_day_is_not_frozen(freezes: Calendar, original: Int, day: Int)
   prove every _, freeze in freezes {
     not (freeze.starts_on.number <= day <= freeze.ends_on.number)
   } by {
-    if freeze.starts_on.number <= day { begun_total_jumps(freezes.values(), freeze, day) }
+    if since <= freeze.ends_on and freeze.starts_on.number <= day {
+      begun_total_jumps(freezes.values(), since, freeze, day)
+    }
   }
 }
 
 pub proof fn moved_days_keep_their_order(
   freezes: Calendar,
+  since: Day,
   a: Int,
   moved_a: Int,
   b: Int,
   moved_b: Int,
 ) {
-  require is_moved_to(freezes, a, moved_a), is_moved_to(freezes, b, moved_b)
+  require is_moved_to(freezes, since, a, moved_a), is_moved_to(freezes, since, b, moved_b)
   claim if a < b { moved_a < moved_b }
   claim if a == b { moved_a == moved_b }
 }

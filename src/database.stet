@@ -63,8 +63,8 @@ pub Migrations is db.Schema {
         """,
     ),
     db.step("index_freeze_starts", "create index freeze_by_start on freeze_period (starts_on, id)"),
-    // Its three dates are those of the term as it would be without the renewal. An older build
-    // wouldn't move them with the freezes, so it must not start.
+    // The last three dates are those of the latest term as it would be without the renewal. An
+    // older build knows of just one term, and wouldn't move those dates, so it must not start.
     db.step(
       "create_renewal",
       """
@@ -72,6 +72,7 @@ pub Migrations is db.Schema {
           id bigserial primary key,
           member_id bigint not null references member,
           months bigint not null check (months between 1 and 120),
+          new_term_on date check (ends_on < new_term_on),
           starts_on date not null,
           original_ends_on date not null,
           ends_on date not null,

@@ -18,16 +18,13 @@ pub proof fn at_most_ninety_in_any_year(membership: Membership, first: Int) {
   counts_agree(membership.freezes, first, first + 365)
 }
 
-pub proof fn term_grows_by_its_frozen_days(membership: Membership) {
-  require is_sound(membership)
-  claim membership.term.ends_on.number
-    == membership.term.original_ends_on.number + count_frozen(
-      membership.freezes.values(),
-      membership.term.starts_on.number,
-      membership.term.ends_on.number,
-    )
+pub proof fn term_grows_by_its_frozen_days(membership: Membership, term: Term) {
+  require is_sound(membership), has_term(membership, term)
+  claim term.ends_on.number
+    == term.original_ends_on.number
+      + count_frozen(membership.freezes.values(), term.starts_on.number, term.ends_on.number)
 
-  counts_agree(membership.freezes, membership.term.starts_on.number, membership.term.ends_on.number)
+  counts_agree(membership.freezes, term.starts_on.number, term.ends_on.number)
 }
 
 pub proof fn bills_increase(membership: Membership, number: Int, later: Int) {
@@ -35,13 +32,6 @@ pub proof fn bills_increase(membership: Membership, number: Int, later: Int) {
   claim if number < later {
     membership.bills[number].due_on < membership.bills[later].due_on
   }
-
-  // The original dates are in order, and moving two dates never swaps or merges them.
-  (a, b) = (membership.bills[number], membership.bills[later])
-  calendar.moved_days_keep_their_order(
-    membership.freezes, a.original_on.number, a.due_on.number, b.original_on.number,
-    b.due_on.number,
-  )
 }
 
 // The same goes for the list that replies show.
@@ -55,15 +45,13 @@ pub proof fn listed_dates_increase(membership: Membership, at: Int, later: Int) 
 pub proof fn bill_skips_frozen_days(membership: Membership, bill: Bill) {
   require is_sound(membership), membership.bills.values().has(bill)
   claim not is_frozen_day(membership.freezes.values(), bill.due_on.number)
-  claim bill.due_on.number
-    == bill.original_on.number + count_frozen(
-      membership.freezes.values(),
-      membership.term.starts_on.number,
-      bill.due_on.number,
-    )
-
-  calendar.moved_day_is_not_frozen(membership.freezes, bill.original_on.number, bill.due_on.number)
-  counts_agree(membership.freezes, membership.term.starts_on.number, bill.due_on.number)
+  claim any term: Term {
+    has_term(membership, term)
+      and term.starts_on <= bill.due_on <= term.ends_on
+      and bill.due_on.number
+        == bill.original_on.number
+          + count_frozen(membership.freezes.values(), term.starts_on.number, bill.due_on.number)
+  }
 }
 
 // An offer is a shorter freeze from the same day, and would be accepted.
@@ -120,14 +108,6 @@ pub proof fn only_a_later_freeze_is_in_the_way(membership: Membership, id: Int, 
 pub proof fn sound_is_valid(membership: Membership) {
   require is_sound(membership)
   claim membership.is_valid()
-
-  prove every _, bill in membership.bills {
-    not calendar.is_frozen(membership.freezes, bill.due_on.number)
-  } by {
-    calendar.moved_day_is_not_frozen(
-      membership.freezes, bill.original_on.number, bill.due_on.number,
-    )
-  }
 }
 
 // And whatever passes that check keeps every promise above, whichever code made it.
@@ -140,19 +120,33 @@ pub proof fn valid_is_sound(membership: Membership) {
     any_window_is_under_limit(freezes, first, membership.term.ends_on.number)
   }
 
-  prove every _, bill in membership.bills {
-    calendar.is_moved_to(freezes, bill.original_on.number, bill.due_on.number)
+  prove every term: Term {
+    every original: Day {
+      every day: Day {
+        if term.moves(freezes, original, day) { is_moved_in(term, freezes, original, day) }
+      }
+    }
   } by {
-    prove every earlier: Int {
-      earlier >= bill.due_on.number
-        or earlier < bill.original_on.number + calendar.begun_total(freezes.values(), earlier)
-    } by {
-      if earlier < bill.due_on.number { few_begin_between(freezes, earlier, bill.due_on.number) }
+    if term.moves(freezes, original, day) {
+      lands_on_first(freezes, term.starts_on, original.number, day.number)
     }
   }
 }
 
 // ## Lemmas
+
+// A day that adds up, and isn't frozen, is the first that adds up.
+proof fn lands_on_first(freezes: Calendar, since: Day, original: Int, day: Int) {
+  require are_apart(freezes), not is_frozen_day(freezes.values(), day)
+  require day == original + calendar.begun_total(freezes.values(), since, day)
+  claim calendar.is_moved_to(freezes, since, original, day)
+
+  prove every earlier: Int {
+    earlier >= day or earlier < original + calendar.begun_total(freezes.values(), since, earlier)
+  } by {
+    if earlier < day { few_begin_between(freezes, since, earlier, day) }
+  }
+}
 
 proof fn same_freezes_give_same_dates(was: Membership, now: Membership) {
   require is_sound(was),
@@ -175,29 +169,30 @@ proof fn any_window_is_under_limit(freezes: Calendar, first: Int, end: Int) {
 }
 
 // The freezes that begin after `earlier`, and are over by `day`, have to fit between the two.
-proof fn few_begin_between(freezes: Calendar, earlier: Int, day: Int) {
+proof fn few_begin_between(freezes: Calendar, since: Day, earlier: Int, day: Int) {
   require are_apart(freezes), earlier < day, not is_frozen_day(freezes.values(), day)
-  claim calendar.begun_total(freezes.values(), day)
-      - calendar.begun_total(freezes.values(), earlier)
+  claim calendar.begun_total(freezes.values(), since, day)
+      - calendar.begun_total(freezes.values(), since, earlier)
     < day - earlier
 
   counts_agree(freezes, earlier + 1, day)
-  begun_between_are_within(freezes.values(), earlier, day)
+  begun_between_are_within(freezes.values(), since, earlier, day)
 }
 
-proof fn begun_between_are_within(freezes: [Freeze], earlier: Int, day: Int) {
+proof fn begun_between_are_within(freezes: [Freeze], since: Day, earlier: Int, day: Int) {
   require earlier < day, not is_frozen_day(freezes, day)
-  claim calendar.begun_total(freezes, day) - calendar.begun_total(freezes, earlier) <= freezes.sum(
-    freeze => calendar.shared_days(
-      freeze.starts_on.number,
-      freeze.ends_on.number,
-      earlier + 1,
-      day - 1,
+  claim calendar.begun_total(freezes, since, day) - calendar.begun_total(freezes, since, earlier)
+    <= freezes.sum(
+      freeze => calendar.shared_days(
+        freeze.starts_on.number,
+        freeze.ends_on.number,
+        earlier + 1,
+        day - 1,
+      )
     )
-  )
 
   if freezes.size > 0 {
-    begun_between_are_within(freezes[..freezes.size - 1], earlier, day)
+    begun_between_are_within(freezes[..freezes.size - 1], since, earlier, day)
   }
 }
 

@@ -12,7 +12,7 @@ import server/verbs { Verbs }
 import ./access { Member, Members }
 import ./day { Day, Month }
 import ./email { Email }
-import ./membership { Membership, is_billed_monthly }
+import ./membership { Membership, Term, is_billed_monthly }
 import ./memberships
 
 pub fn add_routes(edit router: http.Router<Text>) {
@@ -46,6 +46,7 @@ pub data MemberView is Json {
   starts_on: Day,
   original_ends_on: Day,
   ends_on: Day,
+  earlier_terms: List<Term>,
   billing_dates: List<Day>,
   freezes: List<FreezeView>,
   renewals: List<RenewalView>,
@@ -81,6 +82,7 @@ pub fn view_of(profile: Profile, membership: Membership) -> MemberView {
     starts_on: membership.term.starts_on,
     original_ends_on: membership.term.original_ends_on,
     ends_on: membership.term.ends_on,
+    earlier_terms: membership.earlier_terms(),
     billing_dates: membership.billing_dates(),
     freezes: freezes.sorted_by(freeze => freeze.starts_on),
     renewals: membership.renewals.map((id, renewal) => RenewalView { id, months: renewal.months }),
@@ -91,6 +93,7 @@ pub spec fn shows(view: MemberView, membership: Membership) -> Bool {
   view.starts_on == membership.term.starts_on
     and view.original_ends_on == membership.term.original_ends_on
     and view.ends_on == membership.term.ends_on
+    and view.earlier_terms == membership.earlier_terms()
     and view.billing_dates == membership.bills.values().map(bill => bill.due_on)
     and view.freezes.size == membership.freezes.size
     and (every id, freeze in membership.freezes {

@@ -1,6 +1,7 @@
-// One member's term, billing dates and freezes, and the rules about them.
+// One member's terms, billing dates and freezes, and the rules about them.
 part guarantees, renewal
 
+import json { Json }
 import maps
 import sql { Row }
 import time { Date }
@@ -8,12 +9,14 @@ import ./calendar { Calendar, Freeze, max_frozen_days, window_days }
 import ./day { Day }
 
 // A term includes both its first and its last day.
-pub data Term is Row { starts_on: Day, original_ends_on: Day, ends_on: Day }
+pub data Term is Json, Row { starts_on: Day, original_ends_on: Day, ends_on: Day }
 
 // `original_on` is when it would be due with no freezes.
 pub data Bill is Row { original_on: Day, due_on: Day }
 
-// Bills are numbered from 1, in the order of their dates. Renewals are oldest first, by their ids.
+// `term` is the latest, and each earlier one is kept by the renewal that followed it. The bills and
+// the freezes are those of all terms. Bills are numbered from 1, in the order of their dates, and
+// renewals are oldest first.
 pub data Membership {
   term: Term,
   bills: Map<Int, Bill> = Map(),
@@ -23,7 +26,8 @@ pub data Membership {
 
 // Returns a membership that's billed on its first day, and monthly from then to its last.
 pub fn Membership.new(starts_on: Date, ends_on: Date) -> Membership {
-  claim is_sound(result) and result.freezes.is_empty()
+  claim if starts_on <= ends_on { is_sound(result) }
+  claim result.freezes.is_empty() and result.renewals.is_empty()
   claim result.term.starts_on == Day.of(starts_on) and result.term.ends_on == Day.of(ends_on)
   claim is_billed_monthly(result, starts_on, ends_on)
   claim result.bills.keys() == range_list(1, result.bills.size + 1)
@@ -151,7 +155,9 @@ pub fn Membership.cancel(edit self, id: Int, today: Day) {
   claim @bills.keys() == (old @bills).keys()
 
   freeze = @freezes.get(id) else fail CantCancel.unknown
-  if freeze.starts_on <= today { fail CantCancel.started }
+
+  // An earlier term is over, even if the clock has been set back since.
+  if freeze.starts_on <= today or freeze.starts_on < @term.starts_on { fail CantCancel.started }
 
   new_end = @term.ends_on.number - freeze.days()
   if any other_id, other in @freezes { other_id != id and other.ends_on.number >= new_end } {
@@ -163,21 +169,27 @@ pub fn Membership.cancel(edit self, id: Int, today: Day) {
   proof if is_sound(old self) { past_bills_stay(old self, self, today) }
 }
 
-// ## After either change
+// ## After a change
 
-// Every date is worked out from its original, so the order of the changes makes no difference.
+// Every date is worked out from its original, so the order of the changes makes no difference. Only
+// the latest term's can move.
 fn Membership.reschedule(edit self) {
   claim identical(@freezes, old @freezes) and keeps_originals(old self, self)
   claim @bills.keys() == (old @bills).keys()
-  claim @term.ends_on.number == @term.original_ends_on.number + calendar.total_days(@freezes)
-  claim every _, bill in @bills {
-    calendar.is_moved_to(@freezes, bill.original_on.number, bill.due_on.number)
+
+  since = @term.starts_on
+  @term.ends_on = @term.original_ends_on.plus(calendar.total_days(@freezes, since))
+  for _, edit bill in @bills {
+    if since <= bill.original_on {
+      bill.due_on = calendar.moved(@freezes, since, bill.original_on)
+    }
   }
 
-  @term.ends_on = @term.original_ends_on.plus(calendar.total_days(@freezes))
-  for _, edit bill in @bills { bill.due_on = calendar.moved(@freezes, bill.original_on) }
   for _, edit renewal in @renewals {
-    renewal.previous.ends_on = calendar.moved(@freezes, renewal.previous.original_ends_on)
+    edit previous = renewal.previous
+    if previous.starts_on == since {
+      previous.ends_on = calendar.moved(@freezes, since, previous.original_ends_on)
+    }
   }
 }
 
@@ -185,19 +197,34 @@ fn Membership.reschedule(edit self) {
 
 // This is checked whenever a membership is saved.
 pub fn Membership.is_valid(self) -> Bool {
-  @term.ends_on.number == @term.original_ends_on.number + calendar.total_days(@freezes)
-    and are_within(@freezes, @term)
+  are_in_sequence(@renewals, @term)
+    and are_within(self)
     and are_apart(@freezes)
     and are_under_limit(@freezes)
     and are_in_order(@bills)
-    and are_moved(@bills, @freezes)
+    and are_ends_moved(self)
+    and are_bills_moved(self)
 }
 
-// The term's last day is never frozen, since a freeze that reached it would have moved it.
-fn are_within(freezes: Calendar, term: Term) -> Bool {
-  every _, freeze in freezes {
-    term.starts_on <= freeze.starts_on and freeze.ends_on < term.ends_on
+// Each renewal leads to the term that the next one began from, and the last to the latest term.
+fn are_in_sequence(renewals: Map<Int, Renewal>, latest: Term) -> Bool {
+  in_order = renewals.values()
+  every at, renewal in in_order {
+    renewal.leads_to(if at + 1 < in_order.size { in_order[at + 1].previous } else { latest })
   }
+}
+
+fn are_within(membership: Membership) -> Bool {
+  every _, freeze in membership.freezes {
+    membership.term.holds(freeze) or any _, renewal in membership.renewals {
+      renewal.begins_term() and renewal.previous.holds(freeze)
+    }
+  }
+}
+
+// A term's last day is never frozen, since a freeze that reached it would have moved it.
+fn Term.holds(self, freeze: Freeze) -> Bool {
+  @starts_on <= freeze.starts_on and freeze.ends_on < @ends_on
 }
 
 fn are_apart(freezes: Calendar) -> Bool {
@@ -217,36 +244,85 @@ fn are_under_limit(freezes: Calendar) -> Bool {
 
 fn are_in_order(bills: Map<Int, Bill>) -> Bool {
   every number, bill in bills {
-    every later_number, later in bills {
+    1 <= number <= bills.size and every later_number, later in bills {
       later_number <= number
         or (bill.original_on < later.original_on and bill.due_on < later.due_on)
     }
   }
 }
 
-fn are_moved(bills: Map<Int, Bill>, freezes: Calendar) -> Bool {
-  every _, bill in bills {
-    not calendar.is_frozen(freezes, bill.due_on.number)
-      and bill.due_on.number
-        == bill.original_on.number + calendar.days_begun_by(freezes, bill.due_on.number)
+fn are_ends_moved(membership: Membership) -> Bool {
+  Membership { term, freezes, renewals, .. } = membership
+  term.moves(freezes, term.original_ends_on, term.ends_on) and every _, renewal in renewals {
+    renewal.previous.moves(freezes, renewal.previous.original_ends_on, renewal.previous.ends_on)
   }
+}
+
+fn are_bills_moved(membership: Membership) -> Bool {
+  Membership { term, bills, freezes, renewals } = membership
+  every _, bill in bills {
+    term.moves(freezes, bill.original_on, bill.due_on) or any _, renewal in renewals {
+      renewal.begins_term() and renewal.previous.moves(freezes, bill.original_on, bill.due_on)
+    }
+  }
+}
+
+// Whether `original` is one of the term's original days, and its freezes have moved that to `day`.
+fn Term.moves(self, freezes: Calendar, original: Day, day: Day) -> Bool {
+  @starts_on <= original <= @original_ends_on
+    and not calendar.is_frozen(freezes, day.number)
+    and day.number == original.number + calendar.days_begun_by(freezes, @starts_on, day.number)
 }
 
 // ## Terms for claims
 
 // A new membership is sound, and each change keeps it so.
 pub spec fn is_sound(membership: Membership) -> Bool {
-  Membership { term, bills, freezes, .. } = membership
-  term.ends_on.number == term.original_ends_on.number + calendar.total_days(freezes)
-    and are_within(freezes, term)
-    and are_apart(freezes)
-    and calendar.is_under_limit(freezes)
-    and every number, bill in bills {
-      calendar.is_moved_to(freezes, bill.original_on.number, bill.due_on.number)
-        and every later_number, later in bills {
-          later_number <= number or bill.original_on < later.original_on
-        }
+  are_in_sequence(membership.renewals, membership.term)
+    and are_within(membership)
+    and are_apart(membership.freezes)
+    and calendar.is_under_limit(membership.freezes)
+    and has_ordered_bills(membership)
+    and has_moved_ends(membership)
+    and has_moved_bills(membership)
+}
+
+spec fn has_ordered_bills(membership: Membership) -> Bool {
+  every number, bill in membership.bills {
+    1 <= number <= membership.bills.size and every later_number, later in membership.bills {
+      later_number <= number or bill.original_on < later.original_on
     }
+  }
+}
+
+spec fn has_moved_ends(membership: Membership) -> Bool {
+  Membership { term, freezes, renewals, .. } = membership
+  is_moved_in(term, freezes, term.original_ends_on, term.ends_on) and every _, renewal in renewals {
+    is_moved_in(
+      renewal.previous, freezes, renewal.previous.original_ends_on, renewal.previous.ends_on,
+    )
+  }
+}
+
+spec fn has_moved_bills(membership: Membership) -> Bool {
+  Membership { term, bills, freezes, renewals } = membership
+  every _, bill in bills {
+    is_moved_in(term, freezes, bill.original_on, bill.due_on) or any _, renewal in renewals {
+      renewal.begins_term()
+        and is_moved_in(renewal.previous, freezes, bill.original_on, bill.due_on)
+    }
+  }
+}
+
+spec fn is_moved_in(term: Term, freezes: Calendar, original: Day, day: Day) -> Bool {
+  term.starts_on <= original <= term.original_ends_on
+    and calendar.is_moved_to(freezes, term.starts_on, original.number, day.number)
+}
+
+// Whether it's the latest term or an earlier one.
+pub spec fn has_term(membership: Membership, term: Term) -> Bool {
+  term == membership.term
+    or any _, renewal in membership.renewals { renewal.begins_term() and renewal.previous == term }
 }
 
 pub spec fn may_freeze(membership: Membership, start: Day, days: Int, today: Day) -> Bool {
@@ -272,7 +348,7 @@ spec fn is_reason(membership: Membership, wanted: Freeze, today: Day, refusal: R
 // Returns none if the freeze may be canceled.
 pub spec fn cancel_refusal(membership: Membership, id: Int, today: Day) -> CantCancel? {
   freeze = membership.freezes.get(id) else return :unknown
-  if freeze.starts_on <= today { return :started }
+  if freeze.starts_on <= today or freeze.starts_on < membership.term.starts_on { return :started }
 
   others_fit = every other_id, other in membership.freezes {
     other_id == id or other.ends_on.number + freeze.days() < membership.term.ends_on.number
@@ -332,19 +408,13 @@ proof fn months_are_in_order(start: Date, months: Int, day: Day, more: Int, late
   }
 }
 
-spec fn has_moved_bills(membership: Membership) -> Bool {
-  every _, bill in membership.bills {
-    calendar.is_moved_to(membership.freezes, bill.original_on.number, bill.due_on.number)
-  }
-}
-
 // Where a bill falls depends only on the freezes that have begun by then.
 proof fn past_bills_stay(was: Membership, now: Membership, today: Day) {
   require has_moved_bills(was), has_moved_bills(now), keeps_originals(was, now)
   require every day: Int {
     today.number < day
-      or calendar.begun_total(was.freezes.values(), day)
-        == calendar.begun_total(now.freezes.values(), day)
+      or calendar.begun_total(was.freezes.values(), was.term.starts_on, day)
+        == calendar.begun_total(now.freezes.values(), was.term.starts_on, day)
   }
 
   claim every number, bill in was.bills { today < bill.due_on or now.bills.get(number) == bill }

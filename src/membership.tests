@@ -117,3 +117,12 @@ test "a freeze can't be canceled while a later one lies in the days that it adde
   ann.cancel(first, today)
   expect ann.freezes.keys() == [on_last_day] and ann.is_valid()
 }
+
+test "an earlier term's freeze can't be canceled, even if the clock is set back" {
+  var ann = membership("2027-04-01", "2027-04-30")
+  id = ann.book("2027-04-11", "2027-04-20")
+  next_day = ann.term.ends_on.plus(1)
+  ann.renew(1, next_day, next_day)
+  expect ann.cancel(id, today) fails :started
+  expect ann.request(freeze("2027-04-01", "2027-04-02"), today) fails :outside_term
+}

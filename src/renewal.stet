@@ -6,26 +6,50 @@ pub const last_year = 2999
 
 pub type Months = Int where 1 <= it <= 120
 
-// `previous` is the term as it would be without this renewal or any later one. Freezes move its end
-// as they do a bill.
-pub data Renewal is Row { months: Months, previous: Term }
+// `new_term_on` is none if it extended a term. `previous` is the latest term as it would be without
+// this renewal or any later one, so that term's freezes go on moving its end.
+pub data Renewal is Row { months: Months, new_term_on: Day?, previous: Term }
 
-pub type CantRenew = term_ended | too_long
+pub fn Renewal.begins_term(self) -> Bool { @new_term_on is not none }
 
-pub fn Membership.renew(edit self, months: Months, today: Day) {
-  if @term.ends_on < today { fail CantRenew.term_ended }
+fn Renewal.leads_to(self, term: Term) -> Bool {
+  match @new_term_on {
+    some(first_day) => term.starts_on == first_day and @previous.ends_on < first_day
+    none =>
+      term.starts_on == @previous.starts_on and @previous.original_ends_on < term.original_ends_on
+  }
+}
 
-  first_day = @term.starts_on.date()
-  billed = months_billed(@term)
-  last_day = end_after(first_day, billed + months) else fail CantRenew.too_long
-  if @bills.count((_, bill) => today < bill.due_on) + months > max_bills_to_come {
+// They're oldest first.
+pub fn Membership.earlier_terms(self) -> List<Term> {
+  @renewals.values().filter(renewal => renewal.begins_term()).map(renewal => renewal.previous)
+}
+
+// ## Renewing
+
+pub type CantRenew = still_running | term_ended | too_soon | too_long
+
+// Extends the latest term, or if that's over, begins a new one on `starts_on`.
+pub fn Membership.renew(edit self, months: Months, starts_on: Day?, today: Day) {
+  is_over = @term.ends_on < today
+  (first_day, billed) = match starts_on {
+    none if is_over => fail CantRenew.term_ended
+    none => (@term.starts_on, months_billed(@term))
+    some(_) if not is_over => fail CantRenew.still_running
+    some(day) if day < today => fail CantRenew.too_soon
+    some(day) => (day, 0)
+  }
+
+  last_day = end_after(first_day.date(), billed + months) else fail CantRenew.too_long
+  added_after_today = if starts_on == today { months - 1 } else { months }
+  if @bills.count((_, bill) => today < bill.due_on) + added_after_today > max_bills_to_come {
     fail CantRenew.too_long
   }
 
-  maps.add(edit @renewals, Renewal { months, previous: @term })
-  @term.original_ends_on = last_day
+  maps.add(edit @renewals, Renewal { months, new_term_on: starts_on, previous: @term })
+  @term = Term { starts_on: first_day, original_ends_on: last_day, ends_on: last_day }
   for month in billed..billed + months {
-    day = Day.of(first_day.plus_months(month) else panic("it's before the term's end"))
+    day = Day.of(first_day.date().plus_months(month) else panic("it's before the term's end"))
     @bills[@bills.size + 1] = Bill { original_on: day, due_on: day }
   }
 

@@ -18,7 +18,7 @@ pub fn add_routes(edit router: http.Router<Text>) {
   })
 }
 
-data NewRenewal is Json { months: Months }
+data NewRenewal is Json { months: Months, starts_on: Day? }
 
 fn renew(staff: Staff<Text>, edit tx: Tx, id: Id<Members>, new: NewRenewal) -> Created<MemberView> {
   member = access.member_for_staff(staff, id)
@@ -26,7 +26,7 @@ fn renew(staff: Staff<Text>, edit tx: Tx, id: Id<Members>, new: NewRenewal) -> C
   // Nothing is read after the update, or a slow read could take the commit past midnight.
   profile = members.find_profile(edit tx, member)
   saved = memberships.update(edit tx, member, Day.today(), (membership, today) => {
-    membership.renew(new.months, today)
+    membership.renew(new.months, new.starts_on, today)
   }) catch CantRenew(reason) {
     fail not_renewed(reason)
   }
@@ -36,7 +36,12 @@ fn renew(staff: Staff<Text>, edit tx: Tx, id: Id<Members>, new: NewRenewal) -> C
 
 fn not_renewed(reason: CantRenew) -> error.Error {
   match reason {
-    :term_ended => error.conflict("the term is over", code: "term_ended")
+    :still_running => error.conflict(
+      "the term isn't over, so leave out starts_on to extend it",
+      code: "still_running",
+    )
+    :term_ended => error.conflict("the term is over, so give a starts_on", code: "term_ended")
+    :too_soon => error.conflict("a new term can start today at the earliest", code: "too_soon")
     :too_long => error.conflict(
       "that would leave more than 120 billing dates to come, or end after 2999",
       code: "too_long",

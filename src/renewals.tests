@@ -1,4 +1,5 @@
 // The people here are those of the cases in the ticket that asked for renewals.
+import csv
 import time
 import server/scenarios { Reply, TestClient, move_clock }
 import ./scenes { freeze, join, sign_in, staff, with_server }
@@ -46,6 +47,7 @@ test "a renewal extends a running term, whose freezes move the new billing dates
     expect bills(renewed)
       == bills(before) + List.filled_by(12, at => "2031-{(at + 1).zero_pad(2)}-25")
     expect renewed.json_at("renewals") == `[{"id":1,"months":12}]`
+    expect renewed.json_at("earlier_terms") == "[]"
 
     expect scenes.renew(1, 12, by: desk).body == renewed.body
     expect staff().get("/members/1").body == renewed.body and ann.get("/me").body == renewed.body
@@ -86,6 +88,7 @@ test "a bill on the term's last day isn't added again" {
 test "a term is extended up to its last day, by staff, for 1 to 120 months" {
   in_june_2030(() => {
     di = join("di", "2029-06-02", "2030-06-01")
+    expect is_refused(scenes.renew(1, 1, "2030-06-02"), "still_running")
     expect scenes.renew(1, 0).status() == 400 and scenes.renew(1, 121).status() == 400
     expect scenes.renew(1, 1, by: di).status() == 403 and scenes.renew(2, 1).status() == 404
 
@@ -129,5 +132,117 @@ test "a renewal's reply lists the freezes by their dates, as the member's page d
     _ = freeze(ann, "2030-06-10", "2030-06-11")
     renewed = scenes.renew(1, 1)
     expect renewed.int_at("freezes.0.id") == 2 and renewed.body == ann.get("/me").body
+  })
+}
+
+// ## New terms
+
+// His term ended on 2030-04-29. This has to be called before June 2030, and goes on to that month.
+fn join_cy() -> TestClient {
+  expect freeze(join("cy", "2029-03-01", "2030-02-28"), "2030-01-01", "2030-03-01").status() == 201
+  go_to("2030-06-01")
+  sign_in("cy")
+}
+
+const cys_first_term =
+  `[{"starts_on":"2029-03-01","original_ends_on":"2030-02-28","ends_on":"2030-04-29"}]`
+
+test "once a term is over, a renewal begins a new one, which the old freezes don't move" {
+  with_server(() => {
+    before = join_cy().get("/me")
+    expect is_refused(scenes.renew(1, 6), "term_ended")
+    expect is_refused(scenes.renew(1, 6, "2030-05-31"), "too_soon")
+    expect staff().get("/members/1").body == before.body
+
+    renewed = scenes.renew(1, 6, "2030-06-10")
+    expect renewed.status() == 201 and term(renewed) == "2030-06-10 2030-12-09 2030-12-09"
+    expect bills(before).size == 12 and bills(before)[11] == "2030-04-02"
+    expect bills(renewed)
+      == bills(before) + List.filled_by(6, at => "2030-{(at + 6).zero_pad(2)}-10")
+    expect renewed.json_at("earlier_terms") == cys_first_term
+    expect renewed.json_at("freezes") == before.json_at("freezes")
+    expect staff().get("/members/1").body == renewed.body
+  })
+}
+
+test "an earlier term's freezes count toward the limit, and stay in the sheets" {
+  with_server(() => {
+    cy = join_cy()
+    renewed = scenes.renew(1, 6, "2030-06-10")
+    expect is_refused(freeze(cy, "2030-06-05", "2030-06-12"), "outside_term")
+    refused = freeze(cy, "2030-07-01", "2030-08-15")
+    expect is_refused(refused, "over_limit") and refused.int_at("longest_that_fits.days") == 30
+
+    booked = freeze(cy, "2030-07-01", "2030-07-30")
+    expect booked.text_at("term_ends_on") == "2031-01-08"
+    expect bills(booked)[..14] == bills(renewed)[..13] + ["2030-08-09"]
+    expect cy.get("/me").json_at("earlier_terms") == cys_first_term
+    sheet = csv.rows(staff().get("/freezes.csv?month=2030-01").body, ',')
+    expect sheet.size == 2 and sheet[1][4..] == ["2030-01-01", "2030-03-01", "60", "31"]
+
+    expect is_refused(cy.delete("/me/freezes/1"), "started")
+    expect cy.delete("/me/freezes/2").status() == 204 and cy.get("/me").body == renewed.body
+  })
+}
+
+test "members are listed by their latest term's end" {
+  with_server(() => {
+    _ = scenes.enroll("ann", "2030-01-15", "2031-01-24")
+    cy = join_cy()
+    expect staff().get("/members?ending=2030-04").text_at("items.0.name") == "cy"
+    _ = scenes.renew(2, 6, "2030-06-10")
+    _ = freeze(cy, "2030-07-01", "2030-07-30")
+
+    anns = `{"id":1,"name":"ann","email":"ann@example.com","ends_on":"2031-01-24"}`
+    cys = `{"id":2,"name":"cy","email":"cy@example.com","ends_on":"2031-01-08"}`
+    for (query, items) in [
+      ("ending=2031-01", "[{anns},{cys}]"),
+      ("ending=2030-04", "[]"),
+      ("email=CY@Example.com", "[{cys}]"),
+      ("email=CY@Example.com&ending=2031-02", "[]"),
+    ] {
+      expect staff().get("/members?{query}").json_at("items") == items
+    }
+  })
+}
+
+test "a new term that hasn't begun is extended, monthly from its own first day" {
+  in_june_2030(() => {
+    _ = scenes.enroll("ed", "2029-01-01", "2029-01-31")
+    _ = scenes.renew(1, 1, "2030-08-31")
+    expect is_refused(scenes.renew(1, 1, "2030-07-01"), "still_running")
+    renewed = scenes.renew(1, 2)
+    expect bills(renewed) == ["2029-01-01", "2030-08-31", "2030-09-30", "2030-10-31"]
+    expect term(renewed) == "2030-08-31 2030-11-29 2030-11-29"
+    expect renewed.int_at("earlier_terms.size") == 1
+
+    go_to("2030-11-30")
+    again = scenes.renew(1, 1, "2030-11-30")
+    expect again.text_at("earlier_terms.0.ends_on") == "2029-01-31"
+    expect again.text_at("earlier_terms.1.ends_on") == "2030-11-29"
+  })
+}
+
+test "a new term's bill that's due today isn't one of the 120 to come" {
+  in_june_2030(() => {
+    for name in ["ed", "flo"] { _ = scenes.enroll(name, "2029-01-01", "2029-12-31") }
+    expect scenes.renew(1, 120, "2030-06-01").status() == 201 and scenes.renew(1, 1).status() == 201
+    expect is_refused(scenes.renew(1, 1), "too_long")
+    expect scenes.renew(2, 120, "2030-06-02").status() == 201
+    expect is_refused(scenes.renew(2, 1), "too_long")
+  })
+}
+
+// The claims say nothing of a call that panics, as one would if a date left the calendar.
+test "a new term's earliest and latest dates get ordinary answers" {
+  in_june_2030(() => {
+    _ = scenes.enroll("ed", "1900-01-01", "1900-01-01")
+    expect is_refused(scenes.renew(1, 1, "0000-01-01"), "too_soon")
+    for starts_on in ["2999-12-02", "3000-01-01", "9999-12-31"] {
+      expect is_refused(scenes.renew(1, each(1, 120), starts_on), "too_long")
+    }
+
+    expect scenes.renew(1, 1, "2030-06-31").status() == 400
+    expect scenes.renew(1, 1, "2999-12-01").text_at("ends_on") == "2999-12-31"
   })
 }

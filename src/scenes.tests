@@ -75,6 +75,13 @@ pub fn freeze(member: TestClient, starts_on: Str, ends_on: Str) -> Reply {
   member.post("/me/freezes", body)
 }
 
-pub fn renew(member_id: Int, months: Int, by: TestClient = staff()) -> Reply {
-  by.post("/members/{member_id}/renewals", json.object().put("months", months).finish())
+pub fn renew(
+  member_id: Int,
+  months: Int,
+  starts_on: Str? = none,
+  by: TestClient = staff(),
+) -> Reply {
+  var body = json.object().put("months", months)
+  if starts_on is some(day) { body = body.put("starts_on", day) }
+  by.post("/members/{member_id}/renewals", body.finish())
 }
