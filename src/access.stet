@@ -133,6 +133,10 @@ pub fn member_with_freeze(_staff: Staff<Text>, edit tx: Tx, id: Int) -> Owner? {
   owned.owner_by_row_in(edit tx, Freezes.whole(), "id", id)
 }
 
+pub fn member_with_renewal(_staff: Staff<Text>, edit tx: Tx, id: Int) -> Owner? {
+  owned.owner_by_row_in(edit tx, Renewals.whole(), "id", id)
+}
+
 pub fn all_members(staff: Staff<Text>) -> sql.Writable<Members, sql.Everyone> {
   Members.whole().for_staff(staff)
 }

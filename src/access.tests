@@ -16,7 +16,7 @@ fn set_up_member(name: Str) -> Customer {
   Customer {
     people: [member],
     staff: [staff()],
-    staff_only: ["/members/*", "/freezes/*", "/freezes.csv"],
+    staff_only: ["/members/*", "/freezes/*", "/freezes.csv", "/renewals/*"],
   }
 }
 

@@ -32,6 +32,7 @@ claim before memberships.keep_rules(_, day, _) inside db.change { last Day.today
 claim before Membership.request(_, _, day) inside db.change { last Day.today returned day }
 claim before Membership.cancel(_, _, day) inside db.change { last Day.today returned day }
 claim before Membership.renew(_, _, _, day) inside db.change { last Day.today returned day }
+claim before Membership.take_back(_, _, day) inside db.change { last Day.today returned day }
 
 fn add_routes(edit router: http.Router<Text>) {
   members.add_routes(edit router)

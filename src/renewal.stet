@@ -68,3 +68,22 @@ fn end_after(first_day: Date, months: Int) -> Day? {
   last_day = try first_day.plus_months(months)?.plus_days(-1)
   if last_day.year <= last_year { Day.of(last_day) } else { none }
 }
+
+// ## Taking a renewal back
+
+pub type CantTakeBack = unknown | started | later_renewal | later_freeze
+
+pub fn Membership.take_back(edit self, id: Int, today: Day) {
+  renewal = @renewals.get(id) else fail CantTakeBack.unknown
+  previous = renewal.previous
+  first_added = renewal.new_term_on else previous.ends_on.plus(1)
+  if first_added <= today { fail CantTakeBack.started }
+  if id != maps.last_key(@renewals) { fail CantTakeBack.later_renewal }
+  if any _, freeze in @freezes { first_added <= freeze.starts_on } {
+    fail CantTakeBack.later_freeze
+  }
+
+  _ = @renewals.swap_remove(id)
+  @term = previous
+  @bills.retain((_, bill) => bill.original_on <= previous.original_ends_on)
+}

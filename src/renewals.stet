@@ -8,15 +8,18 @@ import server/verbs { Verbs }
 import ./access { Members }
 import ./day { Day }
 import ./members { MemberView }
-import ./membership { CantRenew, Months }
+import ./membership { CantRenew, CantTakeBack, Months }
 import ./memberships
 
 pub fn add_routes(edit router: http.Router<Text>) {
   // They take as long as a change to a freeze does.
   router.with(http.Options { cpu: 2s }, changes => {
     changes.change("POST /members/:id/renewals", renew)
+    changes.change("DELETE /renewals/:id", take_back)
   })
 }
+
+// ## Renewing
 
 data NewRenewal is Json { months: Months, starts_on: Day? }
 
@@ -45,6 +48,30 @@ fn not_renewed(reason: CantRenew) -> error.Error {
     :too_long => error.conflict(
       "that would leave more than 120 billing dates to come, or end after 2999",
       code: "too_long",
+    )
+  }
+}
+
+// ## Taking one back
+
+fn take_back(staff: Staff<Text>, edit tx: Tx, id: Int) {
+  member = error.found(access.member_with_renewal(staff, edit tx, id))
+  _ = memberships.update(edit tx, member, Day.today(), (membership, today) => {
+    membership.take_back(id, today)
+  }) catch CantTakeBack(reason) {
+    fail not_taken_back(reason)
+  }
+}
+
+fn not_taken_back(reason: CantTakeBack) -> error.Error {
+  match reason {
+    :unknown => error.not_found()
+    :started => error.conflict("the days that it added have already begun", code: "started")
+    :later_renewal =>
+      error.conflict("there's a later renewal, so take that one back first", code: "later_renewal")
+    :later_freeze => error.conflict(
+      "a freeze starts in the days that it added, so cancel that first",
+      code: "later_freeze",
     )
   }
 }

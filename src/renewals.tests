@@ -246,3 +246,95 @@ test "a new term's earliest and latest dates get ordinary answers" {
     expect scenes.renew(1, 1, "2999-12-01").text_at("ends_on") == "2999-12-31"
   })
 }
+
+// ## Taking one back
+
+test "a renewal is taken back once no freeze starts in the days that it added" {
+  in_june_2030(() => {
+    ann = join_ann()
+    before = ann.get("/me")
+    _ = scenes.renew(1, 12)
+    id = freeze(ann, "2031-03-01", "2031-05-19").int_at("id")
+    frozen = ann.get("/me")
+    expect is_refused(scenes.take_back(1), "later_freeze") and ann.get("/me").body == frozen.body
+
+    expect ann.delete("/me/freezes/{id}").status() == 204
+    expect scenes.take_back(1, by: ann).status() == 403 and scenes.take_back(1).status() == 204
+    after = ann.get("/me")
+    expect after.body == before.body and bills(after).size == 12
+    expect after.text_at("ends_on") == "2031-01-24" and after.json_at("renewals") == "[]"
+    expect scenes.take_back(1).status() == 404
+  })
+}
+
+test "only the latest renewal is taken back, and only before its first day" {
+  in_june_2030(() => {
+    _ = scenes.enroll("bo", "2030-01-31", "2030-06-15")
+    first = scenes.renew(1, 2)
+    _ = scenes.renew(1, 1)
+    go_to("2030-06-15")
+    expect is_refused(scenes.take_back(1), "later_renewal")
+    go_to("2030-06-16")
+    expect is_refused(scenes.take_back(1), "started") and scenes.take_back(2).status() == 204
+    expect staff().get("/members/1").body == first.body
+      and is_refused(scenes.take_back(1), "started")
+  })
+}
+
+test "a new term is taken back, unless it starts today" {
+  in_june_2030(() => {
+    before = scenes.enroll("ed", "2029-01-01", "2029-12-31")
+    expect scenes.renew(1, 12, "2030-07-01").status() == 201 and scenes.take_back(1).status() == 204
+    expect staff().get("/members/1").body == before.body
+
+    renewed = scenes.renew(1, 12, "2030-06-01")
+    expect bills(renewed)[12] == "2030-06-01" and renewed.text_at("ends_on") == "2031-05-31"
+    expect is_refused(scenes.take_back(renewed.int_at("renewals.0.id")), "started")
+  })
+}
+
+test "a freeze that's booked after a renewal moves the first day that it added" {
+  in_june_2030(() => {
+    ann = join("ann", "2030-05-11", "2030-06-10")
+    _ = scenes.renew(1, 1)
+    _ = freeze(ann, "2030-06-10", "2030-06-19")  // It starts on the old last day, and runs past it.
+    _ = freeze(ann, "2030-06-21", "2030-06-22")
+    expect is_refused(scenes.take_back(1), "later_freeze")
+      and ann.delete("/me/freezes/2").status() == 204
+
+    if each(false, true) {
+      go_to("2030-06-21")
+      expect is_refused(scenes.take_back(1), "started")
+    } else {
+      go_to("2030-06-20")
+      expect scenes.take_back(1).status() == 204
+      expect term(staff().get("/members/1")) == "2030-05-11 2030-06-10 2030-06-20"
+    }
+  })
+}
+
+test "canceling a freeze can leave a later one in the days that a renewal added" {
+  in_june_2030(() => {
+    ann = join("ann", "2030-05-21", "2030-06-20")
+    _ = freeze(ann, "2030-06-05", "2030-06-14")
+    _ = freeze(ann, "2030-06-25", "2030-06-26")
+    _ = scenes.renew(1, 1)
+    expect ann.delete("/me/freezes/1").status() == 204
+      and is_refused(scenes.take_back(1), "later_freeze")
+  })
+}
+
+test "a retry gets the first reply, even once the renewal has been taken back" {
+  in_june_2030(() => {
+    before = scenes.enroll("ann", "2030-01-15", "2031-01-14")
+    desk = staff().with_header("idempotency-key", "renew")
+    renewed = scenes.renew(1, 12, by: desk)
+    undoer = staff().with_header("idempotency-key", "undo")
+    expect scenes.take_back(1, by: undoer).status() == 204
+      and scenes.take_back(1, by: undoer).status() == 204
+
+    again = scenes.renew(1, 12, by: desk)
+    expect again.status() == 201 and again.body == renewed.body
+    expect staff().get("/members/1").body == before.body
+  })
+}

@@ -85,3 +85,5 @@ pub fn renew(
   if starts_on is some(day) { body = body.put("starts_on", day) }
   by.post("/members/{member_id}/renewals", body.finish())
 }
+
+pub fn take_back(id: Int, by: TestClient = staff()) -> Reply { by.delete("/renewals/{id}") }
