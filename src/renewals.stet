@@ -1,5 +1,6 @@
 // The routes for renewals, which are all for staff.
 import error
+import format
 import json { Json }
 import server/db { Tx }
 import server/http { Created, Staff }
@@ -23,7 +24,12 @@ pub fn add_routes(edit router: http.Router<Text>) {
 
 data NewRenewal is Json { months: Months, starts_on: Day? }
 
-fn renew(staff: Staff<Text>, edit tx: Tx, id: Id<Members>, new: NewRenewal) -> Created<MemberView> {
+// With the member's `Id` in sight, the library would look that row up before it kept the reply for
+// retries, which could take the commit past midnight. It needn't, as a member is never deleted.
+data Renewed is Json { member: format.Flat<MemberView> }
+Renewed is row_ids.Searchable { skip member }
+
+fn renew(staff: Staff<Text>, edit tx: Tx, id: Id<Members>, new: NewRenewal) -> Created<Renewed> {
   member = access.member_for_staff(staff, id)
 
   // Nothing is read after the update, or a slow read could take the commit past midnight.
@@ -34,7 +40,7 @@ fn renew(staff: Staff<Text>, edit tx: Tx, id: Id<Members>, new: NewRenewal) -> C
     fail not_renewed(reason)
   }
 
-  Created(members.view_of(profile, saved))
+  Created(Renewed { member: format.Flat(members.view_of(profile, saved)) })
 }
 
 fn not_renewed(reason: CantRenew) -> error.Error {

@@ -1,7 +1,11 @@
-// The people here are those of the cases in the ticket that asked for renewals.
 import csv
+import tasks
 import time
-import server/scenarios { Reply, TestClient, move_clock }
+import server/db { Schema }
+import server/scenarios { Reply, TestClient, becomes_true, move_clock, set_peer, wait }
+import server/test_db
+import ./database
+import ./main
 import ./scenes { freeze, join, sign_in, staff, with_server }
 
 with scenarios
@@ -337,4 +341,133 @@ test "a retry gets the first reply, even once the renewal has been taken back" {
     expect again.status() == 201 and again.body == renewed.body
     expect staff().get("/members/1").body == before.body
   })
+}
+
+// ## Midnight, races and faults
+
+// Each trip to the database takes a second, and midnight falls in each of a change's trips in turn.
+// Only the last, which commits it, may run on into the day after the term.
+test "a term isn't extended or cut back by a change that's held up until the day after it" {
+  set_time_limit(120s)
+  with_server(() => {
+    _ = scenes.enroll("ann", "2027-02-02", "2027-03-01")
+    is_renewing = each(true, false)
+    if not is_renewing { expect scenes.renew(1, 1).status() == 201 }
+
+    midnight = time.parse("2027-03-02T00:00:00Z") else panic("that's a time")
+    move_clock(midnight - 1m - Clock.now())
+    before = staff().get("/members/1").body
+    desk = if each(false, true) { staff().with_header("idempotency-key", "k") } else { staff() }
+    seconds_left = each(0..=12)
+    wait(midnight - 500ms - 1s * seconds_left - Clock.now())
+    set_peer("sql", :slow(1s))
+    reply = renew_or_take_back(desk, is_renewing)
+    is_in_time = Clock.now() < midnight + 1s
+    set_peer("sql", :ok)
+
+    expect is_in_time or seconds_left < 12  // So no trip has been left out.
+    expect (reply.status() == if is_renewing { 201 } else { 204 }) == is_in_time
+    expect (staff().get("/members/1").body != before) == is_in_time
+    if not is_in_time {
+      refused = if reply.status() == 503 { renew_or_take_back(desk, is_renewing) } else { reply }
+      expect is_refused(refused, if is_renewing { "term_ended" } else { "started" })
+    }
+  })
+}
+
+fn renew_or_take_back(desk: TestClient, is_renewing: Bool) -> Reply {
+  if is_renewing { scenes.renew(1, 1, by: desk) } else { scenes.take_back(1, by: desk) }
+}
+
+test "renewals that come together can't pass the limit between them, or begin two terms" {
+  with_server(() => {
+    _ = scenes.enroll("ann")
+    _ = scenes.enroll("ed", "2026-01-01", "2026-12-31")
+    replies = simulate(only: [], () => tasks.map_index(5, i => {
+      if i < 3 { scenes.renew(1, 50) } else { scenes.renew(2, 1, "2027-0{i + 1}-01") }
+    }))
+
+    codes = replies.filter(reply => reply.status() != 201).map(reply => reply.text_at("code"))
+    expect codes == ["too_long", "still_running"]
+    (ann, ed) = (staff().get("/members/1"), staff().get("/members/2"))
+    expect bills(ann).size == 112 and ann.text_at("ends_on") == "2036-05-14"
+    expect bills(ed).size == 13 and ed.int_at("earlier_terms.size") == 1
+  })
+}
+
+test "taking a renewal back and a freeze that needs its days can't both succeed" {
+  with_server(() => {
+    ann = join("ann", "2027-04-01", "2027-04-30")
+    _ = scenes.renew(1, 1)
+    (taken_back, booked) = simulate(
+      only: [],
+      () => tasks.all(() => scenes.take_back(1), () => freeze(ann, "2027-05-05", "2027-05-06")),
+    )
+
+    ends_on = ann.get("/me").text_at("ends_on")
+    if taken_back.status() == 204 {
+      expect is_refused(booked, "outside_term") and ends_on == "2027-04-30"
+    } else {
+      expect is_refused(taken_back, "later_freeze") and ends_on == "2027-06-02"
+    }
+  })
+}
+
+test "a renewal that's taken back twice at the same moment is removed once" {
+  with_server(() => {
+    _ = scenes.enroll("ann")
+    before = scenes.renew(1, 1).body
+    _ = scenes.renew(1, 1)
+    statuses = simulate(only: [], () => tasks.map_index(2, _ => scenes.take_back(2).status()))
+    expect statuses.sorted() == [204, 404] and staff().get("/members/1").body == before
+  })
+}
+
+test "a renewal, or its taking back, is done once when it's retried after a fault" {
+  set_time_limit(5m)
+  with_server(() => {
+    _ = scenes.enroll("ann")
+    is_renewing = each(true, false)
+    if not is_renewing { expect scenes.renew(1, 1).status() == 201 }
+
+    desk = staff().with_header("idempotency-key", "k")
+    _ = simulate(() => renew_or_take_back(desk, is_renewing))
+    expect becomes_true(2m, () => {
+      renew_or_take_back(desk, is_renewing).end is :status(status)
+        and status == if is_renewing { 201 } else { 204 }
+    })
+
+    ann = staff().get("/members/1")
+    expect ann.int_at("renewals.size") == Int(is_renewing)
+    expect bills(ann).size == 12 + Int(is_renewing)
+  })
+}
+
+// ## Members from before there were renewals
+
+test "a member who was stored before the renewal table existed is renewed" {
+  test_db.run(
+    main.main,
+    database.Migrations.steps[..10],
+    settings: scenes.settings().map(it => it[..]),
+    inserts: [
+      """
+        insert into member (name, email, starts_on, original_ends_on, ends_on)
+        values ('ann', 'ann@example.com', '2027-02-15', '2027-04-14', '2027-04-24');
+        insert into bill (member_id, number, original_on, due_on)
+        values (1, 1, '2027-02-15', '2027-02-15'), (1, 2, '2027-03-15', '2027-03-25');
+        insert into freeze_period (member_id, starts_on, ends_on)
+        values (1, '2027-02-20', '2027-03-01')
+        """,
+    ],
+    () => {
+      before = staff().get("/members/1")
+      expect before.json_at("earlier_terms") == "[]" and before.json_at("renewals") == "[]"
+      expect bills(scenes.renew(1, 1)) == ["2027-02-15", "2027-03-25", "2027-04-25"]
+      expect scenes.take_back(1).status() == 204 and staff().get("/members/1").body == before.body
+
+      go_to("2027-04-25")
+      expect scenes.renew(1, 1, "2027-04-25").text_at("earlier_terms.0.ends_on") == "2027-04-24"
+    },
+  )
 }

@@ -12,14 +12,13 @@ import ./main
 
 const staff_token: Str = "the-staff-token-for-tests"
 
-pub fn with_server(scene: fn()) {
+pub fn settings() -> List<Text> {
   relay = mail_relay_address("smtp")
-  test_db.run(
-    main.main,
-    database.Migrations.steps,
-    settings: ["STAFF_TOKEN={staff_token}", "SMTP={relay}", "MAIL_FROM=desk@gym.example"],
-    scene,
-  )
+  ["STAFF_TOKEN={staff_token}", "SMTP={relay}", "MAIL_FROM=desk@gym.example"]
+}
+
+pub fn with_server(scene: fn()) {
+  test_db.run(main.main, database.Migrations.steps, settings: settings().map(it => it[..]), scene)
 }
 
 pub fn with_token(name: Str, token: Str) -> TestClient {
