@@ -1,17 +1,32 @@
-// Compares `Membership` with a model that's written from SPEC.md, and goes one day at a time.
+// Compares `Membership` with a model that's written from SPEC.md and NOTES.md, and goes one day at
+// a time.
 import random
 import time { Date }
 import ./calendar { Freeze }
 import ./day { Day }
-import ./membership { CantCancel, Membership }
+import ./membership { CantCancel, Membership, Months }
 
-// Days are counted from the term's first.
-pub data Model { last_day: Int, bills: List<Int>, frozen: Set<Int> = Set() }
+// Days are counted from the first term's first. These are the days as they'd be with no freezes.
+pub data ModelTerm { first_day: Int, last_day: Int, bills: List<Int> }
+
+pub data ModelRenewal { id: Int, months: Int, terms_before: List<ModelTerm>, new_term_on: Int? }
+
+pub data Model {
+  terms: List<ModelTerm>,
+  frozen: Set<Int> = Set(),
+  renewals: List<ModelRenewal> = [],
+}
+
+pub fn Model.new(last_day: Int, bills: List<Int>) -> Model {
+  Model { terms: [ModelTerm { first_day: 0, last_day, bills }] }
+}
+
+pub fn Model.latest(self) -> ModelTerm { @terms[@terms.size - 1] }
 
 // The member gets all of the days that they paid for, so count off that many that aren't frozen.
-pub fn Model.moved(self, original: Int) -> Int {
-  var day = 0, used = 0
-  while @frozen.has(day) or used < original {
+pub fn Model.moved(self, term: ModelTerm, original: Int) -> Int {
+  var day = term.first_day, used = 0
+  while @frozen.has(day) or used < original - term.first_day {
     if not @frozen.has(day) { used += 1 }
     day += 1
   }
@@ -19,8 +34,20 @@ pub fn Model.moved(self, original: Int) -> Int {
   day
 }
 
+pub fn Model.end_of(self, term: ModelTerm) -> Int { @moved(term, term.last_day) }
+
+pub fn Model.end(self) -> Int { @end_of(@latest()) }
+
+pub fn Model.billing_dates(self) -> List<Int> {
+  @terms.flat_map(term => term.bills.map(bill => @moved(term, bill)))
+}
+
+pub fn Model.is_in_a_term(self, day: Int) -> Bool {
+  @terms.any(term => term.first_day <= day <= @end_of(term))
+}
+
 pub fn Model.accepts(self, first: Int, days: Int, today: Int) -> Bool {
-  if first <= today or first < 0 or first > @moved(@last_day) { return false }
+  if first <= today or not @is_in_a_term(first) { return false }
   var frozen = copy @frozen
   for day in first..first + days {
     if frozen.has(day) { return false }
@@ -42,8 +69,58 @@ pub fn Model.offer(self, first: Int, days: Int, today: Int) -> Int {
 pub fn Model.can_cancel(self, first: Int, days: Int, today: Int) -> Bool {
   var after = copy self
   after.frozen.retain(day => not (first <= day < first + days))
-  end = after.moved(@last_day)
+  end = after.end()
   first > today and after.frozen.all(day => day < end)
+}
+
+// Returns the next day that has the same day of the month as `first_day`, or ends a shorter month.
+fn next_monthly(first_day: Int, after: Int) -> Int {
+  wanted = day_at(first_day).date().day
+  var day = after + 1
+  loop {
+    (this, next) = (day_at(day).date().day, day_at(day + 1).date().day)
+    if this == wanted or (this < wanted and next == 1) { return day }
+    day += 1
+  }
+}
+
+// Returns the code of the refusal, or "renewed". `id` is the one that the renewal is to have.
+pub fn Model.renew(edit self, id: Int, months: Int, starts_on: Int?, today: Int) -> Text {
+  var after = copy self
+  if today <= @end() {
+    if starts_on is not none { return "still_running" }
+  } else {
+    first_day = starts_on else return "term_ended"
+    if first_day < today { return "too_soon" }
+    after.terms.push(ModelTerm { first_day, last_day: first_day - 1, bills: [] })
+  }
+
+  edit term = after.terms[after.terms.size - 1]
+  for _ in 0..months {
+    bill = next_monthly(term.first_day, term.last_day)
+    term.bills.push(bill)
+    term.last_day = next_monthly(term.first_day, bill) - 1
+  }
+
+  if day_at(term.last_day).date().year > 2999 { return "too_long" }
+  if after.billing_dates().count(day => day > today) > 120 { return "too_long" }
+  after.renewals.push(ModelRenewal { id, months, terms_before: @terms, new_term_on: starts_on })
+  self = after
+  "renewed"
+}
+
+// Returns the code of the refusal, or "taken back".
+pub fn Model.take_back(edit self, at: Int, today: Int) -> Text {
+  renewal = copy @renewals[at]
+  without = Model { terms: renewal.terms_before, frozen: @frozen }
+  first_added = renewal.new_term_on else (without.end() + 1)
+  if first_added <= today { return "started" }
+  if at < @renewals.size - 1 { return "later_renewal" }
+  if @frozen.any(day => day >= first_added) { return "later_freeze" }
+
+  @terms = renewal.terms_before
+  @renewals.truncate(at)
+  "taken back"
 }
 
 const start = Date { year: 2027, month: 1, day: 31 }
@@ -87,7 +164,7 @@ test "a membership agrees with the model, through requests, cancellations and pa
   var rng = random.new(each(0..40))
   last_day = rng.below(900)
   var real = Membership(start, day_at(last_day).date()), today = -10
-  var model = Model { last_day, bills: real.billing_dates().map(offset_of) }
+  var model = Model(last_day, real.billing_dates().map(offset_of))
 
   for _ in 0..40 {
     match rng.below(6) {
@@ -103,6 +180,102 @@ test "a membership agrees with the model, through requests, cancellations and pa
 
     expect real.is_valid()
     expect offset_of(real.term.ends_on) == last_day + model.frozen.size
-    expect real.billing_dates().map(offset_of) == model.bills.map(bill => model.moved(bill))
+    expect real.billing_dates().map(offset_of) == model.billing_dates()
   }
+}
+
+fn renew(
+  edit real: Membership,
+  edit model: Model,
+  months: Months,
+  starts_on: Int?,
+  today: Int,
+) -> Text {
+  expected = model.renew(0, months, starts_on, today)
+  real.renew(months, starts_on.map(day_at), day_at(today)) catch reason {
+    expect reason.name == expected
+    return expected
+  }
+
+  expect expected == "renewed"
+  if starts_on is none { "extended" } else { "new term" }
+}
+
+fn take_back(edit real: Membership, edit model: Model, at: Int, today: Int) -> Text {
+  expected = model.take_back(at, today)
+  real.take_back(real.renewals.keys()[at], day_at(today)) catch reason {
+    expect reason.name == expected
+    return expected
+  }
+
+  expect expected == "taken back"
+  expected
+}
+
+// Most days are drawn near the term's end, where renewals, lapses and freezes meet.
+fn step(edit real: Membership, edit model: Model, edit today: Int, edit rng: random.Rng) -> Text? {
+  end = model.end()
+  match rng.below(12) {
+    0 => today += rng.below(30)
+    1 => if end < today + 400 { today = max(today, end - 1 + rng.below(4)) }
+    2 | 3 => {
+      months = if rng.below(8) == 0 { 118 + rng.below(3) } else { 1 + rng.below(3) }
+      starts_on: Int? = match rng.below(4) {
+        0 => today - 1 + rng.below(3)
+        1 => today + rng.below(60)
+        else => none
+      }
+
+      return renew(edit real, edit model, months, starts_on, today)
+    }
+    4..=6 => if not model.renewals.is_empty() {
+      at = max(model.renewals.size - 1 - rng.below(2), 0)
+      return take_back(edit real, edit model, at, today)
+    }
+    7 | 8 => if rng.choice(real.freezes.keys().last_items(3)) is some(id) {
+      cancel(edit real, edit model, id, today)
+    }
+    else => {
+      days = 1 + rng.below(if rng.below(4) == 0 { 100 } else { 10 })
+      first = match rng.below(3) {
+        0 => today + rng.below(40)
+        1 => end - 1 + rng.below(3)
+        else => model.latest().first_day - 1 + rng.below(3)
+      }
+
+      request(edit real, edit model, first, days, today)
+    }
+  }
+
+  none
+}
+
+test "a membership agrees with the model through renewals and lapses too" {
+  set_time_limit(120s)
+  var outcomes = Set<Text>()
+  for seed in 0..60 {
+    var rng = random.new(seed)
+    last_day = rng.below(100)
+    var real = Membership(start, day_at(last_day).date()), today = -10
+    var model = Model(last_day, real.billing_dates().map(offset_of))
+
+    for _ in 0..80 {
+      if step(edit real, edit model, edit today, edit rng) is some(outcome) {
+        outcomes.add(outcome)
+      }
+
+      expect real.is_valid()
+      expect (real.earlier_terms() + [real.term]).map(term => {
+        (offset_of(term.starts_on), offset_of(term.original_ends_on), offset_of(term.ends_on))
+      }) == model.terms.map(term => (term.first_day, term.last_day, model.end_of(term)))
+
+      expect real.billing_dates().map(offset_of) == model.billing_dates()
+      expect real.renewals.values().map(it => Int(it.months)) == model.renewals.map(it => it.months)
+    }
+  }
+
+  expect outcomes.keys().sorted() == [
+    "extended", "later_freeze", "later_renewal", "new term", "started", "still_running",
+    "taken back", "term_ended", "too_long", "too_soon",
+  ]
 }

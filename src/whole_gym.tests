@@ -29,14 +29,12 @@ fn Booking.last(self) -> Int { @first + @days - 1 }
 // A term that starts on a 31st is billed on the last day of each month.
 fn new_person(name: Str, last_day: Int) -> Person {
   bills = List.filled_by(last_day + 1, day => day).filter(day => date(day + 1).ends_with("-01"))
-  Person { name, client: join(name, date(0), date(last_day)), model: Model { last_day, bills } }
+  Person { name, client: join(name, date(0), date(last_day)), model: Model(last_day, bills) }
 }
 
-fn term_end(model: Model) -> Text { date(model.moved(model.last_day)) }
+fn term_end(model: Model) -> Text { date(model.end()) }
 
-fn billing_dates(model: Model) -> Text {
-  json.encode(model.bills.map(bill => date(model.moved(bill))))
-}
+fn billing_dates(model: Model) -> Text { json.encode(model.billing_dates().map(day => date(day))) }
 
 fn span(first: Int, days: Int) -> Text {
   "\"starts_on\":\"{date(first)}\",\"ends_on\":\"{date(first + days - 1)}\",\"days\":{days}"
@@ -54,7 +52,7 @@ fn Gym.request(edit self, who: Int, first: Int, days: Int) {
   model = @people[who].model
   code: Str = if first <= @today {
     "too_soon"
-  } else if first > model.moved(model.last_day) {
+  } else if not model.is_in_a_term(first) {
     "outside_term"
   } else if model.frozen.any(day => first <= day < first + days) {
     "overlaps"
@@ -126,7 +124,7 @@ fn Gym.step(edit self, edit rng: random.Rng) {
     }
     else => {
       who = rng.below(2)
-      end = @people[who].model.moved(@people[who].model.last_day)
+      end = @people[who].model.end()
       first = match rng.below(4) {
         0 => @today + rng.below(3)
         1 => end - 1 + rng.below(3)
@@ -147,9 +145,12 @@ fn lines(rows: List<List<Text?>>) -> List<Text> {
 fn Gym.expect_rows(self) {
   var members = List<Text>(), bills = List<Text>()
   for who, person in @people {
-    members.push("{who + 1} {date(0)} {date(person.model.last_day)} {term_end(person.model)}")
-    for at, bill in person.model.bills {
-      bills.push("{who + 1} {at + 1} {date(bill)} {date(person.model.moved(bill))}")
+    model = person.model
+    term = model.latest()
+    members.push("{who + 1} {date(term.first_day)} {date(term.last_day)} {term_end(model)}")
+    originals = model.terms.flat_map(each_term => each_term.bills)
+    for at, due in model.billing_dates() {
+      bills.push("{who + 1} {at + 1} {date(originals[at])} {date(due)}")
     }
   }
 
@@ -168,8 +169,8 @@ fn Gym.expect_views(self) {
   in_order = @bookings.sorted_by(booking => booking.first)
   for who, person in @people {
     me = person.client.get("/me")
-    expect me.text_at("starts_on") == date(0)
-    expect me.text_at("original_ends_on") == date(person.model.last_day)
+    expect me.text_at("starts_on") == date(person.model.latest().first_day)
+    expect me.text_at("original_ends_on") == date(person.model.latest().last_day)
     expect me.text_at("ends_on") == term_end(person.model)
     expect me.json_at("billing_dates") == billing_dates(person.model)
 
