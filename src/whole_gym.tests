@@ -1,5 +1,5 @@
 // Runs the real server beside model.tests' model, and compares each reply and each saved row.
-// Days are counted from 2027-01-31, when both members' terms begin.
+// Days are counted from 2027-01-31, when both members' first terms begin.
 import csv
 import json
 import random
@@ -19,6 +19,8 @@ type Gym {
   people: List<Person>,
   bookings: List<Booking> = [],  // in the order of their ids
   today: Int = 29,
+  renewals_made: Int = 0,
+  sign_ins: Int = 1,
   outcomes: Set<Text> = Set(),
 }
 
@@ -109,6 +111,14 @@ fn Gym.cancel(edit self, booking: Booking, by: Int?) {
 fn Gym.pass_days(edit self, days: Int) {
   move_clock(24h * days)
   @today += days
+
+  // A server mails an address five codes an hour, and moving the clock lets no time pass for that.
+  @sign_ins += 1
+  if @sign_ins % 5 == 0 {
+    kill()
+    start([])
+  }
+
   for edit person in @people { person.client = sign_in(person.name) }
 }
 
@@ -133,6 +143,57 @@ fn Gym.step(edit self, edit rng: random.Rng) {
 
       @request(who, first, 1 + rng.below(if rng.below(3) == 0 { 100 } else { 10 }))
     }
+  }
+}
+
+fn Gym.renew(edit self, who: Int, months: Int, starts_on: Int?) {
+  reply = match starts_on {
+    some(day) => scenes.renew(who + 1, months, date(day))
+    none => scenes.renew(who + 1, months)
+  }
+
+  outcome = @people[who].model.renew(@renewals_made + 1, months, starts_on, @today)
+  if outcome == "renewed" {
+    expect reply.status() == 201 and reply.body == staff().get("/members/{who + 1}").body
+    @renewals_made += 1
+    @outcomes.add(if starts_on is none { "extension" } else { "new term" })
+  } else {
+    expect reply.status() == 409 and reply.text_at("code") == outcome
+    @outcomes.add("renewal {outcome}")
+  }
+}
+
+fn Gym.take_back(edit self, who: Int, at: Int) {
+  reply = scenes.take_back(@people[who].model.renewals[at].id)
+  outcome = @people[who].model.take_back(at, @today)
+  if outcome == "taken back" {
+    expect reply.status() == 204
+  } else {
+    expect reply.status() == 409 and reply.text_at("code") == outcome
+  }
+
+  @outcomes.add("renewal {outcome}")
+}
+
+// These steps gather around a term's end, where renewals, lapses and freezes meet.
+fn Gym.renewal_step(edit self, edit rng: random.Rng) {
+  who = rng.below(2)
+  (end, renewals) = (@people[who].model.end(), @people[who].model.renewals.size)
+  match rng.below(11) {
+    0 => @pass_days((end - @today + rng.below(3)).clamp(1, 90))
+    1..=3 => {
+      starts_on: Int? = match rng.below(4) {
+        0 => @today - 1 + rng.below(2)
+        1 => @today + rng.below(30)
+        else => none
+      }
+
+      @renew(who, 1 + rng.below(2), starts_on)
+    }
+    4..=6 => if renewals > 0 { @take_back(who, max(renewals - 1 - rng.below(2), 0)) }
+    7 => @request(who, end - rng.below(20), 1 + rng.below(10))
+    8 => if @people[who].model.billing_dates().any(day => day > @today) { @renew(who, 120, none) }
+    else => @step(edit rng)
   }
 }
 
@@ -174,11 +235,29 @@ fn Gym.expect_views(self) {
     expect me.text_at("ends_on") == term_end(person.model)
     expect me.json_at("billing_dates") == billing_dates(person.model)
 
+    earlier = person.model.terms[..person.model.terms.size - 1].map(term => {
+      json.object()
+        .put("starts_on", date(term.first_day))
+        .put("original_ends_on", date(term.last_day))
+        .put("ends_on", date(person.model.end_of(term)))
+        .finish()
+    })
+
+    expect me.json_at("earlier_terms") == "[{earlier.join(",")}]"
+
+    renewals = person.model.renewals.map(it => "\{\"id\":{it.id},\"months\":{it.months}}")
+    expect me.json_at("renewals") == "[{renewals.join(",")}]"
+
     own = in_order
       .filter(it => it.who == who)
       .map(it => "\{\"id\":{it.id},{span(it.first, it.days)}}")
     expect me.json_at("freezes") == "[{own.join(",")}]"
     expect staff().get("/members/{who + 1}").body == me.body
+  }
+
+  everyone = staff().get("/members")
+  for who, person in @people {
+    expect everyone.text_at("items.{who}.ends_on") == term_end(person.model)
   }
 
   listed = staff().get("/freezes")
@@ -229,6 +308,28 @@ test "every reply and saved row agrees with the model" {
       "overlaps with an offer",
       "started",
       "too_soon",
+    ]
+  })
+}
+
+test "every reply and saved row agrees with the model, through renewals and lapses too" {
+  set_time_limit(5m)
+  with_server(() => {
+    var rng = random.new(each(0..2))
+    var gym = Gym { people: [new_person("ann", 20), new_person("bo", 60)] }
+    for _ in 0..200 {
+      gym.renewal_step(edit rng)
+      gym.expect_rows()
+      gym.expect_views()
+    }
+
+    gym.expect_sheets()
+
+    // Each run has met every answer that the renewals' routes can give.
+    expect gym.outcomes.has("extension") and gym.outcomes.has("new term")
+    expect gym.outcomes.keys().filter_map(it => it.strip_prefix("renewal ")).sorted() == [
+      "later_freeze", "later_renewal", "started", "still_running", "taken back", "term_ended",
+      "too_long", "too_soon",
     ]
   })
 }
