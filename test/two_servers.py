@@ -1,6 +1,7 @@
 #!/usr/bin/env python3
-"""Runs two copies of the built server on one database. They race for a code and for a member's
-last days, and then fill the longest term with as many frozen days as it can hold."""
+"""Runs two copies of the built server on one database. They race for a code, for a member's last
+days and for renewals. Then they fill the longest first term, and one that has been renewed as often
+as it can be, with as many frozen days as each can hold."""
 import csv, json, os, re, subprocess, time, urllib.error, urllib.request
 from concurrent.futures import ThreadPoolExecutor
 from datetime import date, timedelta
@@ -40,8 +41,8 @@ def mailed_codes():
     return re.findall(r"Your code is ([\w-]+)", open("log").read())
 
 
-def join(email, ends_on):
-    member = {"name": "é" * 200, "email": email, "starts_on": START, "ends_on": ends_on}
+def join(email, ends_on, starts_on=START):
+    member = {"name": "é" * 200, "email": email, "starts_on": starts_on, "ends_on": ends_on}
     assert call("POST", "/members", STAFF, member)[0] == 201
     earlier = len(mailed_codes())
     assert call("POST", "/codes", body={"email": email})[0] == 202
@@ -91,6 +92,43 @@ def fill_longest_term():
     assert sum(int(row["days_in_month"]) for row in csv.DictReader(sheet.splitlines())) == 31
 
 
+def plus_months(day, months):
+    year, month = divmod(day.year * 12 + day.month - 1 + months, 12)
+    return day.replace(year=year, month=month + 1)
+
+
+def fill_renewed_term():
+    # The first ten years have all been billed, and have some weeks left to run.
+    recent = date.today() - timedelta(2)
+    first = plus_months(recent.replace(day=min(recent.day, 28)), -119)
+    token = join("cy@example.com", plus_months(first, 120) - timedelta(1), first)
+    path = f"/members/{call('GET', '/me', token)[1]['id']}/renewals"
+
+    def renew(i):
+        return call("POST", path, STAFF, {"months": 1}, PORTS[i % 2])
+
+    with ThreadPoolExecutor(4) as pool:
+        replies = list(pool.map(renew, range(124)))
+    assert sorted(status for status, _ in replies) == [201] * 120 + [409] * 4, replies
+
+    soon = (date.today() - START).days + 3
+    offsets = [soon + 365 * year + day for year in range(14) for day in range(90)]
+    for offset in offsets[::FREEZE_DAYS]:
+        status, booked = freeze(token, offset, FREEZE_DAYS)
+        assert status == 201, booked
+
+    me = call("GET", "/me", token)[1]
+    frozen = {str(START + timedelta(offset)) for offset in offsets}
+    bills = me["billing_dates"]
+    assert me["ends_on"] == str(plus_months(first, 240) + timedelta(len(frozen) - 1))
+    assert len(bills) == 240 and bills == sorted(set(bills)) and frozen.isdisjoint(bills)
+
+    assert call("DELETE", f"/renewals/{me['renewals'][-1]['id']}", STAFF)[0] == 204
+    assert call("GET", "/me", token)[1]["billing_dates"] == bills[:-1]
+    status, renewed = renew(0)
+    assert status == 201 and renewed["billing_dates"] == bills, renewed
+
+
 env = {**os.environ, "STAFF_TOKEN": STAFF, "SMTP": "log", "MAIL_FROM": "desk@gym.example"}
 log = open("log", "a")
 servers = [
@@ -102,6 +140,7 @@ try:
         wait_for(lambda: call("GET", "/healthz", port=port)[0] == 200)
     race()
     fill_longest_term()
+    fill_renewed_term()
 finally:
     for server in servers:
         server.terminate()
