@@ -18,13 +18,26 @@ pub proof fn at_most_ninety_in_any_year(membership: Membership, first: Int) {
   counts_agree(membership.freezes, first, first + 365)
 }
 
+pub proof fn terms_never_overlap(membership: Membership, term: Term, other: Term) {
+  require is_sound(membership), has_term(membership, term), has_term(membership, other)
+  claim term == other or term.ends_on < other.starts_on or other.ends_on < term.starts_on
+
+  renewals_come_before(membership)
+  renewals = membership.renewals.values()
+  prove every later in 0..renewals.size {
+    every at in 0..later { comes_before(renewals[at], renewals[later].previous) }
+  } by {
+    renewal_comes_before(membership, at, later)
+  }
+}
+
 pub proof fn term_grows_by_its_frozen_days(membership: Membership, term: Term) {
   require is_sound(membership), has_term(membership, term)
   claim term.ends_on.number
     == term.original_ends_on.number
       + count_frozen(membership.freezes.values(), term.starts_on.number, term.ends_on.number)
 
-  counts_agree(membership.freezes, term.starts_on.number, term.ends_on.number)
+  moves_by_frozen_days(membership, term, term.original_ends_on, term.ends_on)
 }
 
 pub proof fn bills_increase(membership: Membership, number: Int, later: Int) {
@@ -32,6 +45,12 @@ pub proof fn bills_increase(membership: Membership, number: Int, later: Int) {
   claim if number < later {
     membership.bills[number].due_on < membership.bills[later].due_on
   }
+
+  // The original dates are in order, and moving two dates in one term never swaps or merges them.
+  (a, b) = (membership.bills[number], membership.bills[later])
+  bill_has_term(membership, a)
+  bill_has_term(membership, b)
+  terms_never_overlap(membership, term_of(membership, a), term_of(membership, b))
 }
 
 // The same goes for the list that replies show.
@@ -39,19 +58,26 @@ pub proof fn listed_dates_increase(membership: Membership, at: Int, later: Int) 
   require is_sound(membership), membership.bills.keys().is_sorted()
   require 0 <= at < later < membership.bills.size
   claim membership.billing_dates()[at] < membership.billing_dates()[later]
+
+  bills_increase(membership, membership.bills.keys()[at], membership.bills.keys()[later])
 }
 
-// Nobody is billed while they're frozen, or pays for a frozen day.
+// Nobody is billed while they're frozen or between terms, or pays for a frozen day.
 pub proof fn bill_skips_frozen_days(membership: Membership, bill: Bill) {
   require is_sound(membership), membership.bills.values().has(bill)
   claim not is_frozen_day(membership.freezes.values(), bill.due_on.number)
-  claim any term: Term {
+  claim {
+    term = term_of(membership, bill)
     has_term(membership, term)
-      and term.starts_on <= bill.due_on <= term.ends_on
+      and term.starts_on <= bill.original_on <= term.original_ends_on
+      and bill.due_on <= term.ends_on
       and bill.due_on.number
         == bill.original_on.number
           + count_frozen(membership.freezes.values(), term.starts_on.number, bill.due_on.number)
   }
+
+  bill_has_term(membership, bill)
+  moves_by_frozen_days(membership, term_of(membership, bill), bill.original_on, bill.due_on)
 }
 
 // An offer is a shorter freeze from the same day, and would be accepted.
@@ -97,6 +123,10 @@ pub fn booking_can_be_undone(was: Membership, wanted: Freeze, today: Day) -> Pro
 pub proof fn only_a_later_freeze_is_in_the_way(membership: Membership, id: Int, today: Day) {
   require is_sound(membership), membership.freezes.has(id)
   require today < membership.freezes[id].starts_on
+  require every _, renewal in membership.renewals {
+    not renewal.begins_term() or renewal.previous.ends_on < today  // The earlier terms are over.
+  }
+
   require every _, other in membership.freezes {
     other.starts_on <= membership.freezes[id].starts_on
   }
@@ -108,6 +138,29 @@ pub proof fn only_a_later_freeze_is_in_the_way(membership: Membership, id: Int, 
 pub proof fn sound_is_valid(membership: Membership) {
   require is_sound(membership)
   claim membership.is_valid()
+
+  freezes = membership.freezes
+  prove every term: Term {
+    every original: Day {
+      every day: Day {
+        if is_moved_in(term, freezes, original, day) { term.moves(freezes, original, day) }
+      }
+    }
+  } by {
+    if is_moved_in(term, freezes, original, day) {
+      calendar.moved_day_is_not_frozen(freezes, term.starts_on, original.number, day.number)
+    }
+  }
+
+  prove are_ends_moved(membership)
+  prove are_bills_moved(membership)
+  prove every number, bill in membership.bills {
+    every later_number, later in membership.bills {
+      later_number <= number or bill.due_on < later.due_on
+    }
+  } by {
+    bills_increase(membership, number, later_number)
+  }
 }
 
 // And whatever passes that check keeps every promise above, whichever code made it.
@@ -116,10 +169,6 @@ pub proof fn valid_is_sound(membership: Membership) {
   claim is_sound(membership)
 
   freezes = membership.freezes
-  prove every first: Int { calendar.frozen_total(freezes, first, first + 364) <= 90 } by {
-    any_window_is_under_limit(freezes, first, membership.term.ends_on.number)
-  }
-
   prove every term: Term {
     every original: Day {
       every day: Day {
@@ -131,9 +180,61 @@ pub proof fn valid_is_sound(membership: Membership) {
       lands_on_first(freezes, term.starts_on, original.number, day.number)
     }
   }
+
+  prove has_moved_ends(membership)
+  prove has_moved_bills(membership)
+  renewals_come_before(membership)
+  prove every first: Int { calendar.frozen_total(freezes, first, first + 364) <= 90 } by {
+    any_window_is_under_limit(freezes, first, membership.term.ends_on.number)
+  }
 }
 
 // ## Lemmas
+
+proof fn moves_by_frozen_days(membership: Membership, term: Term, original: Day, day: Day) {
+  require is_sound(membership), has_term(membership, term)
+  require is_moved_in(term, membership.freezes, original, day)
+  claim not is_frozen_day(membership.freezes.values(), day.number)
+  claim day.number
+    == original.number
+      + count_frozen(membership.freezes.values(), term.starts_on.number, day.number)
+
+  freezes = membership.freezes
+  calendar.moved_day_is_not_frozen(freezes, term.starts_on, original.number, day.number)
+
+  // No freeze runs into the term from an earlier one.
+  prove every _, freeze in freezes {
+    freeze.ends_on < term.starts_on or term.starts_on <= freeze.starts_on
+  } by {
+    terms_never_overlap(membership, term, membership.term)
+    prove every _, renewal in membership.renewals {
+      not renewal.begins_term()
+        or renewal.previous == term
+        or renewal.previous.ends_on < term.starts_on
+        or term.ends_on < renewal.previous.starts_on
+    } by {
+      if renewal.begins_term() { terms_never_overlap(membership, term, renewal.previous) }
+    }
+  }
+
+  begun_are_within(freezes.values(), term.starts_on, day.number)
+  counts_agree(freezes, term.starts_on.number, day.number)
+}
+
+proof fn begun_are_within(freezes: [Freeze], since: Day, day: Int) {
+  require not is_frozen_day(freezes, day), since.number <= day
+  require every freeze in freezes { freeze.ends_on < since or since <= freeze.starts_on }
+  claim calendar.begun_total(freezes, since, day) == freezes.sum(
+    freeze => calendar.shared_days(
+      freeze.starts_on.number,
+      freeze.ends_on.number,
+      since.number,
+      day - 1,
+    )
+  )
+
+  if freezes.size > 0 { begun_are_within(freezes[..freezes.size - 1], since, day) }
+}
 
 // A day that adds up, and isn't frozen, is the first that adds up.
 proof fn lands_on_first(freezes: Calendar, since: Day, original: Int, day: Int) {
@@ -155,6 +256,23 @@ proof fn same_freezes_give_same_dates(was: Membership, now: Membership) {
     was.freezes.keys() == now.freezes.keys(),
     was.freezes.values() == now.freezes.values()
   claim now == was
+
+  prove every at in 0..was.renewals.size {
+    now.renewals.values()[at] == was.renewals.values()[at]
+  } by {
+    (before, after) = (was.renewals.values()[at].previous, now.renewals.values()[at].previous)
+    prove is_moved_in(before, was.freezes, before.original_ends_on, before.ends_on)
+    prove is_moved_in(after, was.freezes, after.original_ends_on, after.ends_on)
+  }
+
+  prove every number, bill in was.bills { now.bills.get(number) == bill } by {
+    after = now.bills[number]
+    bill_has_term(was, bill)
+    bill_has_term(now, after)
+    prove has_term(was, term_of(now, after))
+    terms_never_overlap(was, term_of(was, bill), term_of(now, after))
+    prove is_moved_in(term_of(was, bill), was.freezes, after.original_on, after.due_on)
+  }
 }
 
 // A window slides forward, losing nothing, until it starts on a frozen day or is past them all.

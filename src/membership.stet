@@ -1,5 +1,5 @@
 // One member's terms, billing dates and freezes, and the rules about them.
-part guarantees, renewal
+part guarantees, lemmas, renewal
 
 import json { Json }
 import maps
@@ -41,8 +41,7 @@ pub fn Membership.new(starts_on: Date, ends_on: Date) -> Membership {
   while starts_on.plus_months(bills.size) is some(date) and date <= ends_on {
     invariant bills.keys() == range_list(1, bills.size + 1)
     invariant every number, bill in bills {
-      1 <= number <= bills.size
-        and bill.due_on == bill.original_on
+      bill.due_on == bill.original_on
         and bill.original_on <= last_day
         and is_months_after(starts_on, number - 1, bill.original_on)
     }
@@ -119,12 +118,16 @@ pub fn Membership.request(edit self, wanted: Freeze, today: Day) {
 
   claim if succeeds and is_sound(old self) { is_sound(self) }
   claim if succeeds and is_sound(old self) { keeps_past(old self, self, today) }
-  claim @bills.keys() == (old @bills).keys()
+  claim keeps_originals(old self, self)
 
   if @refusal(wanted, today) is some(refusal) { fail refusal }
   maps.add(edit @freezes, wanted)
   @reschedule()
-  proof if is_sound(old self) { past_bills_stay(old self, self, today) }
+  proof if is_sound(old self) {
+    renewals_come_before(old self)
+    end_has_every_freeze(old self)
+    freeze_keeps_rules(old self, self, wanted.starts_on, today)
+  }
 }
 
 // ## Canceling a freeze
@@ -152,7 +155,7 @@ pub fn Membership.cancel(edit self, id: Int, today: Day) {
 
   claim if succeeds and is_sound(old self) { is_sound(self) }
   claim if succeeds and is_sound(old self) { keeps_past(old self, self, today) }
-  claim @bills.keys() == (old @bills).keys()
+  claim keeps_originals(old self, self)
 
   freeze = @freezes.get(id) else fail CantCancel.unknown
 
@@ -166,7 +169,11 @@ pub fn Membership.cancel(edit self, id: Int, today: Day) {
 
   _ = @freezes.swap_remove(id)
   @reschedule()
-  proof if is_sound(old self) { past_bills_stay(old self, self, today) }
+  proof if is_sound(old self) {
+    renewals_come_before(old self)
+    end_has_every_freeze(old self)
+    freeze_keeps_rules(old self, self, freeze.starts_on, today)
+  }
 }
 
 // ## After a change
@@ -175,7 +182,7 @@ pub fn Membership.cancel(edit self, id: Int, today: Day) {
 // the latest term's can move.
 fn Membership.reschedule(edit self) {
   claim identical(@freezes, old @freezes) and keeps_originals(old self, self)
-  claim @bills.keys() == (old @bills).keys()
+  claim is_rescheduled(old self, self)
 
   since = @term.starts_on
   @term.ends_on = @term.original_ends_on.plus(calendar.total_days(@freezes, since))
@@ -244,7 +251,7 @@ fn are_under_limit(freezes: Calendar) -> Bool {
 
 fn are_in_order(bills: Map<Int, Bill>) -> Bool {
   every number, bill in bills {
-    1 <= number <= bills.size and every later_number, later in bills {
+    every later_number, later in bills {
       later_number <= number
         or (bill.original_on < later.original_on and bill.due_on < later.due_on)
     }
@@ -289,7 +296,7 @@ pub spec fn is_sound(membership: Membership) -> Bool {
 
 spec fn has_ordered_bills(membership: Membership) -> Bool {
   every number, bill in membership.bills {
-    1 <= number <= membership.bills.size and every later_number, later in membership.bills {
+    every later_number, later in membership.bills {
       later_number <= number or bill.original_on < later.original_on
     }
   }
@@ -363,26 +370,65 @@ spec fn is_longest(membership: Membership, start: Day, longest: Int, today: Day)
   }
 }
 
-// No bill is added or dropped, and the dates that were agreed at the start stay on record.
+// No bill or renewal is added or dropped, and the dates that were agreed stay on record.
 pub spec fn keeps_originals(was: Membership, now: Membership) -> Bool {
-  now.term.starts_on == was.term.starts_on
-    and now.term.original_ends_on == was.term.original_ends_on
-    and every number: Int {
+  has_same_originals(was.term, now.term)
+    and now.bills.keys() == was.bills.keys()
+    and (every number: Int {
       now.bills.get(number)?.original_on == was.bills.get(number)?.original_on
+    })
+    and now.renewals.keys() == was.renewals.keys()
+    and every at in 0..now.renewals.size {
+      (before, after) = (was.renewals.values()[at], now.renewals.values()[at])
+      after.months == before.months
+        and after.new_term_on == before.new_term_on
+        and has_same_originals(before.previous, after.previous)
     }
 }
 
-// Nothing that's on or before `today` is added, removed or moved.
-pub spec fn keeps_past(was: Membership, now: Membership, today: Day) -> Bool {
-  keeps_originals(was, now)
-    and (every id, freeze in was.freezes {
-      today < freeze.starts_on or now.freezes.get(id) == freeze
+spec fn has_same_originals(was: Term, now: Term) -> Bool {
+  now.starts_on == was.starts_on and now.original_ends_on == was.original_ends_on
+}
+
+// The latest term's dates are where its freezes put them, and the earlier terms' are untouched.
+spec fn is_rescheduled(was: Membership, now: Membership) -> Bool {
+  Membership { term, bills, freezes, renewals } = now
+  since = term.starts_on
+  term.ends_on.number == term.original_ends_on.number + calendar.total_days(freezes, since)
+    and (every number, bill in bills {
+      if since <= bill.original_on {
+        calendar.is_moved_to(freezes, since, bill.original_on.number, bill.due_on.number)
+      } else {
+        was.bills.get(number) == bill
+      }
     })
+    and renewals.size == was.renewals.size
+    and every at in 0..renewals.size {
+      previous = renewals.values()[at].previous
+      if previous.starts_on == since {
+        calendar.is_moved_to(
+          freezes, since, previous.original_ends_on.number, previous.ends_on.number,
+        )
+      } else {
+        previous == was.renewals.values()[at].previous
+      }
+    }
+}
+
+// Nothing that's on or before `today` is added, removed or moved, except that a new term may begin
+// today, with its first bill.
+pub spec fn keeps_past(was: Membership, now: Membership, today: Day) -> Bool {
+  begins_today = was.term.ends_on < today and now.term.starts_on == today
+  (every id, freeze in was.freezes { today < freeze.starts_on or now.freezes.get(id) == freeze })
     and (every id, freeze in now.freezes {
       today < freeze.starts_on or was.freezes.get(id) == freeze
     })
     and (every number, bill in was.bills { today < bill.due_on or now.bills.get(number) == bill })
-    and (every number, bill in now.bills { today < bill.due_on or was.bills.get(number) == bill })
+    and (every number, bill in now.bills {
+      today < bill.due_on
+        or was.bills.get(number) == bill
+        or (begins_today and bill.due_on == today)
+    })
 }
 
 // There's a bill for each monthly date in the term, and no other.
@@ -406,17 +452,4 @@ proof fn months_are_in_order(start: Date, months: Int, day: Day, more: Int, late
       and months < more {
     day < later
   }
-}
-
-// Where a bill falls depends only on the freezes that have begun by then.
-proof fn past_bills_stay(was: Membership, now: Membership, today: Day) {
-  require has_moved_bills(was), has_moved_bills(now), keeps_originals(was, now)
-  require every day: Int {
-    today.number < day
-      or calendar.begun_total(was.freezes.values(), was.term.starts_on, day)
-        == calendar.begun_total(now.freezes.values(), was.term.starts_on, day)
-  }
-
-  claim every number, bill in was.bills { today < bill.due_on or now.bills.get(number) == bill }
-  claim every number, bill in now.bills { today < bill.due_on or was.bills.get(number) == bill }
 }

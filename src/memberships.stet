@@ -7,7 +7,7 @@ import server/db_group
 import ./access
 import ./calendar { Freeze }
 import ./day { Day }
-import ./membership { Bill, Membership, Renewal, Term, is_sound, keeps_past }
+import ./membership { Bill, Membership, Renewal, Term, is_sound, keeps_originals, keeps_past }
 
 fn list_tables(edit membership: Membership, edit tables: db_group.Tables) {
   tables.required_row("member (id)", edit membership.term)
@@ -88,7 +88,11 @@ fn keep_rules<E>(
 ) {
   claim if succeeds and is_sound(old stored) { is_sound(stored) }
   claim if succeeds and is_sound(old stored) { keeps_past(old stored, stored, today) }
-  claim stored.bills.keys() == (old stored).bills.keys()
+
+  // Only a renewal, or taking one back, changes which bills there are.
+  claim if fails or stored.renewals.size == (old stored).renewals.size {
+    keeps_originals(old stored, stored)
+  }
 
   change(edit stored, today)
 }

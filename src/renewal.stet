@@ -31,6 +31,17 @@ pub type CantRenew = still_running | term_ended | too_soon | too_long
 
 // Extends the latest term, or if that's over, begins a new one on `starts_on`.
 pub fn Membership.renew(edit self, months: Months, starts_on: Day?, today: Day) {
+  claim if fails { identical(self, old self) }
+  claim identical(@freezes, old @freezes)
+  claim if succeeds {
+    @renewals.values()
+      == (old @renewals).values()
+        + [Renewal { months, new_term_on: starts_on, previous: old @term }]
+  }
+
+  claim if succeeds and is_sound(old self) { is_sound(self) }
+  claim if succeeds and is_sound(old self) { keeps_past(old self, self, today) }
+
   is_over = @term.ends_on < today
   (first_day, billed) = match starts_on {
     none if is_over => fail CantRenew.term_ended
@@ -47,17 +58,65 @@ pub fn Membership.renew(edit self, months: Months, starts_on: Day?, today: Day) 
   }
 
   maps.add(edit @renewals, Renewal { months, new_term_on: starts_on, previous: @term })
-  @term = Term { starts_on: first_day, original_ends_on: last_day, ends_on: last_day }
-  for month in billed..billed + months {
-    day = Day.of(first_day.date().plus_months(month) else panic("it's before the term's end"))
-    @bills[@bills.size + 1] = Bill { original_on: day, due_on: day }
+  @term = Term {
+    starts_on: first_day,
+    original_ends_on: last_day,
+    ends_on: calendar.moved(@freezes, first_day, last_day),
   }
 
-  @reschedule()
+  @add_bills(billed, months)
+  proof if is_sound(old self) {
+    renewal_keeps_rules(
+      old self,
+      self,
+      Renewal { months, new_term_on: starts_on, previous: old @term },
+      today,
+    )
+  }
+}
+
+// Adds the latest term's next monthly bills, after the `billed` that it has.
+fn Membership.add_bills(edit self, billed: Int, months: Months) {
+  require 0 <= billed <= 120_000
+  claim identical(self, Membership { ..old self, bills: @bills })
+  claim @bills.size == (old @bills).size + months
+  claim every number, bill in old @bills { @bills.get(number) == bill }
+  claim every number, bill in @bills {
+    month = billed + number - last_number(old @bills) - 1
+    (old @bills).has(number)
+      or (billed <= month < billed + months
+        and is_months_after(@term.starts_on.date(), month, bill.original_on)
+        and calendar.is_moved_to(
+          @freezes, @term.starts_on, bill.original_on.number, bill.due_on.number,
+        ))
+  }
+
+  (first_day, last) = (@term.starts_on, last_number(@bills))
+  for added in 0..months {
+    date = first_day.date().plus_months(billed + added) else panic("it's before the term's end")
+    @bills[last + added + 1] = Bill {
+      original_on: Day.of(date),
+      due_on: calendar.moved(@freezes, first_day, Day.of(date)),
+    }
+  }
+}
+
+fn last_number(bills: Map<Int, Bill>) -> Int {
+  claim every number, _ in bills { number <= result }
+
+  bills.keys().max() else 0
 }
 
 // Counts the monthly dates from the term's first day to its original end.
 fn months_billed(term: Term) -> Int {
+  claim if term.starts_on <= term.original_ends_on { 1 <= result <= 120_000 }
+  claim every months: Int {
+    every day: Day {
+      not is_months_after(term.starts_on.date(), months, day)
+        or (months < result) == (day <= term.original_ends_on)
+    }
+  }
+
   (first, last) = (term.starts_on.date(), term.original_ends_on.date())
   months = first.year_month().months_until(last.year_month())
   if first.plus_months(months) is some(date) and date <= last { months + 1 } else { months }
@@ -65,6 +124,10 @@ fn months_billed(term: Term) -> Int {
 
 // Returns the original end of a term that has this many bills, or none if it's past the last year.
 fn end_after(first_day: Date, months: Int) -> Day? {
+  claim if result is some(day) {
+    day.date().year <= 2999 and is_months_after(first_day, months, day.plus(1))
+  }
+
   last_day = try first_day.plus_months(months)?.plus_days(-1)
   if last_day.year <= last_year { Day.of(last_day) } else { none }
 }
@@ -74,6 +137,15 @@ fn end_after(first_day: Date, months: Int) -> Day? {
 pub type CantTakeBack = unknown | started | later_renewal | later_freeze
 
 pub fn Membership.take_back(edit self, id: Int, today: Day) {
+  claim if fails { identical(self, old self) }
+  claim identical(@freezes, old @freezes)
+  claim if succeeds {
+    @renewals.values() + [(old @renewals)[id]] == (old @renewals).values()
+  }
+
+  claim if succeeds and is_sound(old self) { is_sound(self) }
+  claim if succeeds and is_sound(old self) { keeps_past(old self, self, today) }
+
   renewal = @renewals.get(id) else fail CantTakeBack.unknown
   previous = renewal.previous
   first_added = renewal.new_term_on else previous.ends_on.plus(1)
@@ -86,4 +158,5 @@ pub fn Membership.take_back(edit self, id: Int, today: Day) {
   _ = @renewals.swap_remove(id)
   @term = previous
   @bills.retain((_, bill) => bill.original_on <= previous.original_ends_on)
+  proof if is_sound(old self) { taking_back_keeps_rules(old self, self, renewal, today) }
 }
