@@ -118,6 +118,42 @@ pub fn booking_can_be_undone(was: Membership, wanted: Freeze, today: Day) -> Pro
   proof_only(now == was)
 }
 
+// A renewal that's made by mistake can be taken back at once, unless it begins a term that same
+// day, and every date is then back.
+pub fn renewal_can_be_undone(
+  was: Membership,
+  months: Months,
+  starts_on: Day?,
+  today: Day,
+) -> ProofOnly<Bool> {
+  claim if is_sound(was) and starts_on != today { succeeds and result }
+
+  var now = copy was
+  now.renew(months, starts_on, today) catch _ { return proof_only(true) }
+  proof if is_sound(was) {
+    end_has_every_freeze(was)
+    renewals_come_before(was)
+  }
+
+  prove if is_sound(was) {
+    every _, bill in was.bills { bill.original_on <= was.term.original_ends_on }
+  }
+
+  prove if is_sound(was) {
+    every number, bill in now.bills {
+      was.bills.has(number) or was.term.original_ends_on < bill.original_on
+    }
+  }
+
+  id = maps.last_key(now.renewals)
+  prove now.renewals[id].previous == was.term and now.renewals[id].new_term_on == starts_on
+  prove if is_sound(was) and starts_on != today { take_back_refusal(now, id, today) is none }
+  now.take_back(id, today)
+  prove now.renewals.keys() == was.renewals.keys()
+    and now.renewals.values() == was.renewals.values()
+  proof_only(now == was)
+}
+
 // Nobody is stuck with a freeze that hasn't started: whatever is in its way starts after it, and so
 // can be canceled first.
 pub proof fn only_a_later_freeze_is_in_the_way(membership: Membership, id: Int, today: Day) {

@@ -1,8 +1,8 @@
 // Renewing a membership.
 part of membership
 
-pub const max_bills_to_come = 120
-pub const last_year = 2999
+const max_bills_to_come = 120
+const last_year = 2999
 
 pub type Months = Int where 1 <= it <= 120
 
@@ -22,6 +22,9 @@ fn Renewal.leads_to(self, term: Term) -> Bool {
 
 // They're oldest first.
 pub fn Membership.earlier_terms(self) -> List<Term> {
+  claim result.size == @renewals.values().count(renewal => renewal.new_term_on is not none)
+  claim every term: Term { has_term(self, term) == (term == @term or result.has(term)) }
+
   @renewals.values().filter(renewal => renewal.begins_term()).map(renewal => renewal.previous)
 }
 
@@ -31,8 +34,26 @@ pub type CantRenew = still_running | term_ended | too_soon | too_long
 
 // Extends the latest term, or if that's over, begins a new one on `starts_on`.
 pub fn Membership.renew(edit self, months: Months, starts_on: Day?, today: Day) {
+  claim if is_sound(old self) {
+    if renewal_refusal(old self, months, starts_on, today) is some(reason) {
+      fails CantRenew(given) and given == reason
+    } else {
+      succeeds
+    }
+  }
+
   claim if fails { identical(self, old self) }
+
+  // It adds a bill for each month, and moves no bill or freeze.
   claim identical(@freezes, old @freezes)
+  claim if succeeds { @bills.size == (old @bills).size + months }
+  claim every number, bill in old @bills { @bills.get(number) == bill }
+  claim if succeeds { adds_months(old self, self, months, starts_on) }
+
+  claim if succeeds {
+    @renewals.keys()[..(old @renewals).size] == (old @renewals).keys()
+  }
+
   claim if succeeds {
     @renewals.values()
       == (old @renewals).values()
@@ -124,9 +145,8 @@ fn months_billed(term: Term) -> Int {
 
 // Returns the original end of a term that has this many bills, or none if it's past the last year.
 fn end_after(first_day: Date, months: Int) -> Day? {
-  claim if result is some(day) {
-    day.date().year <= 2999 and is_months_after(first_day, months, day.plus(1))
-  }
+  claim if 1 <= months <= 240_000 { (result is none) == ends_past_2999(first_day, months) }
+  claim if result is some(day) { is_months_after(first_day, months, day.plus(1)) }
 
   last_day = try first_day.plus_months(months)?.plus_days(-1)
   if last_day.year <= last_year { Day.of(last_day) } else { none }
@@ -137,10 +157,27 @@ fn end_after(first_day: Date, months: Int) -> Day? {
 pub type CantTakeBack = unknown | started | later_renewal | later_freeze
 
 pub fn Membership.take_back(edit self, id: Int, today: Day) {
+  claim if take_back_refusal(old self, id, today) is some(reason) {
+    fails CantTakeBack(given) and given == reason
+  } else {
+    succeeds
+  }
+
   claim if fails { identical(self, old self) }
   claim identical(@freezes, old @freezes)
+  claim if succeeds { @term == (old @renewals)[id].previous }
   claim if succeeds {
-    @renewals.values() + [(old @renewals)[id]] == (old @renewals).values()
+    @renewals.keys() + [id] == (old @renewals).keys()
+      and @renewals.values() + [(old @renewals)[id]] == (old @renewals).values()
+  }
+
+  claim if succeeds {
+    every number: Int {
+      @bills.get(number) == match (old @bills).get(number) {
+        some(bill) if bill.original_on <= @term.original_ends_on => some(bill)
+        else => none
+      }
+    }
   }
 
   claim if succeeds and is_sound(old self) { is_sound(self) }
@@ -159,4 +196,59 @@ pub fn Membership.take_back(edit self, id: Int, today: Day) {
   @term = previous
   @bills.retain((_, bill) => bill.original_on <= previous.original_ends_on)
   proof if is_sound(old self) { taking_back_keeps_rules(old self, self, renewal, today) }
+}
+
+// ## Terms for claims
+// These have the limits written out, so that they don't follow a slip in the constants.
+
+// Returns none if the renewal is allowed.
+spec fn renewal_refusal(
+  membership: Membership,
+  months: Int,
+  starts_on: Day?,
+  today: Day,
+) -> CantRenew? {
+  term = membership.term
+  to_come = membership.bills.values().count(bill => today < bill.due_on) + months
+  if today <= term.ends_on {
+    if starts_on is not none { return :still_running }
+    is_too_late = ends_past_2999(term.starts_on.date(), months_billed(term) + months)
+    return if to_come > 120 or is_too_late { :too_long } else { none }
+  }
+
+  first_day = starts_on else return :term_ended
+  if first_day < today { return :too_soon }
+  is_too_late = ends_past_2999(first_day.date(), months)
+  if to_come - Int(first_day == today) > 120 or is_too_late { :too_long } else { none }
+}
+
+// A term ends the day before its next bill would fall, which is this many months from its first.
+spec fn ends_past_2999(first_day: Date, months: Int) -> Bool {
+  not (-120_000 <= months <= 120_000
+    and first_day.plus_months(months) is some(next)
+    and next <= Date { year: 3000, month: 1, day: 1 })
+}
+
+// The new bills are the term's next monthly dates in turn, and it ends just before the one after.
+spec fn adds_months(was: Membership, now: Membership, months: Int, starts_on: Day?) -> Bool {
+  first_day = now.term.starts_on.date()
+  billed = if starts_on is none { months_billed(was.term) } else { 0 }
+  now.term.starts_on == (starts_on else was.term.starts_on)
+    and is_months_after(first_day, billed + months, now.term.original_ends_on.plus(1))
+    and every number, bill in now.bills {
+      added = number - last_number(was.bills) - 1
+      was.bills.has(number)
+        or (0 <= added < months and is_months_after(first_day, billed + added, bill.original_on))
+    }
+}
+
+// Returns none if the renewal may be taken back.
+spec fn take_back_refusal(membership: Membership, id: Int, today: Day) -> CantTakeBack? {
+  renewal = membership.renewals.get(id) else return :unknown
+  first_added = renewal.new_term_on?.number else (renewal.previous.ends_on.number + 1)
+  if first_added <= today.number { return :started }
+  if membership.renewals.keys().last() != id { return :later_renewal }
+
+  is_clear = every _, freeze in membership.freezes { freeze.starts_on.number < first_added }
+  if is_clear { none } else { :later_freeze }
 }

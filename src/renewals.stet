@@ -9,7 +9,7 @@ import server/verbs { Verbs }
 import ./access { Members }
 import ./day { Day }
 import ./members { MemberView }
-import ./membership { CantRenew, CantTakeBack, Months }
+import ./membership { CantRenew, CantTakeBack, Membership, Months }
 import ./memberships
 
 pub fn add_routes(edit router: http.Router<Text>) {
@@ -30,6 +30,31 @@ data Renewed is Json { member: format.Flat<MemberView> }
 Renewed is row_ids.Searchable { skip member }
 
 fn renew(staff: Staff<Text>, edit tx: Tx, id: Id<Members>, new: NewRenewal) -> Created<Renewed> {
+  claim before access.member_for_staff(_, asked) { asked == id }
+  claim before memberships.update(_, changed, _, _) {
+    any access.member_for_staff(_, _) returned found { identical(changed, found) }
+  }
+
+  claim before Membership.renew(_, months, starts_on, _) {
+    months == new.months and starts_on == new.starts_on
+  }
+
+  // The route turns down nothing that's for the rules to decide, and hides none of their refusals.
+  claim members.find_profile called
+  claim after members.find_profile(_, _) returned _ { memberships.update called }
+  claim if Membership.renew failed _ {
+    fails error.Error(sent)
+      and any Membership.renew(_, _, _, _) failed CantRenew(reason) {
+        says_why_not_renewed(sent, reason)
+      }
+  }
+
+  claim if succeeds {
+    Membership.renew returned _ and any memberships.update(_, _, _, _) returned saved {
+      members.shows(result.value.member.value, saved)
+    }
+  }
+
   member = access.member_for_staff(staff, id)
 
   // Nothing is read after the update, or a slow read could take the commit past midnight.
@@ -44,6 +69,8 @@ fn renew(staff: Staff<Text>, edit tx: Tx, id: Id<Members>, new: NewRenewal) -> C
 }
 
 fn not_renewed(reason: CantRenew) -> error.Error {
+  claim says_why_not_renewed(result, reason)
+
   match reason {
     :still_running => error.conflict(
       "the term isn't over, so leave out starts_on to extend it",
@@ -58,9 +85,33 @@ fn not_renewed(reason: CantRenew) -> error.Error {
   }
 }
 
+// The codes are README.md's.
+spec fn says_why_not_renewed(sent: error.Error, reason: CantRenew) -> Bool {
+  sent.status == 409 and match reason {
+    :still_running => sent.code == "still_running"
+    :term_ended => sent.code == "term_ended"
+    :too_soon => sent.code == "too_soon"
+    :too_long => sent.code == "too_long"
+  }
+}
+
 // ## Taking one back
 
 fn take_back(staff: Staff<Text>, edit tx: Tx, id: Int) {
+  claim before Membership.take_back(_, taken, _) { taken == id }
+  claim access.member_with_renewal called
+  claim after access.member_with_renewal(_, _, _) returned some(_) { memberships.update called }
+  claim if succeeds {
+    memberships.update returned _ and Membership.take_back returned _
+  }
+
+  claim if Membership.take_back failed _ {
+    fails error.Error(sent)
+      and any Membership.take_back(_, _, _) failed CantTakeBack(reason) {
+        says_why_not_taken_back(sent, reason)
+      }
+  }
+
   member = error.found(access.member_with_renewal(staff, edit tx, id))
   _ = memberships.update(edit tx, member, Day.today(), (membership, today) => {
     membership.take_back(id, today)
@@ -70,6 +121,8 @@ fn take_back(staff: Staff<Text>, edit tx: Tx, id: Int) {
 }
 
 fn not_taken_back(reason: CantTakeBack) -> error.Error {
+  claim says_why_not_taken_back(result, reason)
+
   match reason {
     :unknown => error.not_found()
     :started => error.conflict("the days that it added have already begun", code: "started")
@@ -79,5 +132,14 @@ fn not_taken_back(reason: CantTakeBack) -> error.Error {
       "a freeze starts in the days that it added, so cancel that first",
       code: "later_freeze",
     )
+  }
+}
+
+spec fn says_why_not_taken_back(sent: error.Error, reason: CantTakeBack) -> Bool {
+  match reason {
+    :unknown => sent.status == 404
+    :started => sent.status == 409 and sent.code == "started"
+    :later_renewal => sent.status == 409 and sent.code == "later_renewal"
+    :later_freeze => sent.status == 409 and sent.code == "later_freeze"
   }
 }
