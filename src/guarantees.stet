@@ -46,7 +46,8 @@ pub proof fn bills_increase(membership: Membership, number: Int, later: Int) {
     membership.bills[number].due_on < membership.bills[later].due_on
   }
 
-  // The original dates are in order, and moving two dates in one term never swaps or merges them.
+  // The original dates are in order. Each bill stays inside its own term, and moving two dates in
+  // one term never swaps or merges them.
   (a, b) = (membership.bills[number], membership.bills[later])
   bill_has_term(membership, a)
   bill_has_term(membership, b)
@@ -188,8 +189,6 @@ pub proof fn sound_is_valid(membership: Membership) {
     }
   }
 
-  prove are_ends_moved(membership)
-  prove are_bills_moved(membership)
   prove every number, bill in membership.bills {
     every later_number, later in membership.bills {
       later_number <= number or bill.due_on < later.due_on

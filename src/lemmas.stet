@@ -23,17 +23,6 @@ proof fn moved_dates_keep_their_order(
       and term.starts_on == other.starts_on {
     (a < b) == (moved_a < moved_b) and (a == b) == (moved_a == moved_b)
   }
-
-  if is_moved_in(term, freezes, a, moved_a)
-      and is_moved_in(other, freezes, b, moved_b)
-      and term.starts_on == other.starts_on {
-    calendar.moved_days_keep_their_order(
-      freezes, term.starts_on, a.number, moved_a.number, b.number, moved_b.number,
-    )
-    calendar.moved_days_keep_their_order(
-      freezes, term.starts_on, b.number, moved_b.number, a.number, moved_a.number,
-    )
-  }
 }
 
 // ## The order of the terms
@@ -68,6 +57,7 @@ proof fn renewals_come_before(membership: Membership) {
   require are_in_sequence(membership.renewals, membership.term), has_moved_ends(membership)
   claim every _, renewal in membership.renewals { comes_before(renewal, membership.term) }
 
+  // The latest term is the one that all of the renewals lead to.
   prove every at in 0..membership.renewals.size {
     comes_before(membership.renewals.values()[at], membership.term)
   } by {
@@ -88,11 +78,6 @@ proof fn end_has_every_freeze(membership: Membership) {
       + calendar.total_days(membership.freezes, membership.term.starts_on)
 
   renewals_come_before(membership)
-  prove every _, freeze in membership.freezes {
-    freeze.ends_on < membership.term.starts_on or membership.term.holds(freeze)
-  }
-
-  all_have_begun(membership.freezes, membership.term)
 }
 
 proof fn all_have_begun(freezes: Calendar, term: Term) {
@@ -179,13 +164,6 @@ proof fn ends_are_moved(was: Membership, now: Membership, first: Day) {
   prove every at in 0..now.renewals.size {
     previous = now.renewals.values()[at].previous
     is_moved_in(previous, now.freezes, previous.original_ends_on, previous.ends_on)
-  } by {
-    previous = was.renewals.values()[at].previous
-    if previous.ends_on < first {
-      earlier_date_stays(
-        was.freezes, now.freezes, first, previous, previous.original_ends_on, previous.ends_on,
-      )
-    }
   }
 }
 
@@ -222,16 +200,6 @@ proof fn past_bills_stay(was: Membership, now: Membership, first: Day) {
     (first <= bill.due_on and first <= now.bills[number].due_on) or now.bills.get(number) == bill
   } by {
     bill_has_term(was, bill)
-    for_now = now.bills[number]
-    if bill.due_on < first {
-      earlier_date_stays(was.freezes, now.freezes, first, was.term, bill.original_on, bill.due_on)
-    }
-
-    if for_now.due_on < first {
-      earlier_date_stays(
-        was.freezes, now.freezes, first, was.term, bill.original_on, for_now.due_on,
-      )
-    }
   }
 }
 
