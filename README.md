@@ -1,8 +1,8 @@
 # Gym membership freezes
 
 An HTTP service on Postgres, with which a gym's members pause their memberships. A freeze extends
-the member's term and moves their later billing dates, up to 90 frozen days in any 365. SPEC.md has
-the brief, and NOTES.md has the decisions that it left open.
+the member's term and moves their later billing dates, up to 90 frozen days in any 365. Staff enroll
+members and renew them. SPEC.md has the brief, and NOTES.md has the decisions that it left open.
 
 ## Running it
 Build it with `stet build`, which writes tmp/main, or for production with `stet release`.
@@ -16,6 +16,9 @@ Build it with `stet build`, which writes tmp/main, or for production with `stet 
 | `TIME_ZONE` | The gym's, such as Europe/Berlin. The default is UTC |
 | `HOST`, `PORT`, `HOSTS` | Where it listens (127.0.0.1:8080), and the names that it answers to |
 | `STET_BEHIND_PROXY` | Set it to `https` behind a proxy that ends TLS. Otherwise all callers share one limit on codes, and a stranger can stop everyone from signing in |
+
+When you upgrade from a build that has no renewals, stop its servers before anyone is renewed, as
+they would save a renewed member's dates wrongly. Such a build won't start on the database again.
 
 To try it on a development database:
 
@@ -36,18 +39,21 @@ Then, in another terminal, with CODE from the server's log and TOKEN from the th
 |-|-|-|
 | Anyone | `POST /codes` | Mails a code to `email`, if it's a member's |
 | Anyone | `POST /sessions` | Trades an `email` and its `code` for a member's `token` |
-| Member | `GET /me` | Shows their term, billing dates and freezes |
+| Member | `GET /me` | Shows their latest term, `earlier_terms` and `renewals`, and the billing dates and freezes of all terms |
 | Member | `POST /me/freezes` | Freezes from `starts_on` to `ends_on`, including both |
 | Member | `DELETE /me/freezes/:id` | Cancels their freeze before it starts |
 | Staff | `POST /members` | Enrolls a `name` and `email`, for a term from `starts_on` to `ends_on` |
-| Staff | `GET /members`, `GET /members/:id` | Lists the members, or shows one as `/me` does |
+| Staff | `GET /members` | Lists the members, each with their latest term's `ends_on`. `?ending=2031-01` keeps those that end in that month, and `?email=` the one with that address (write `+` as `%2B`) |
+| Staff | `GET /members/:id` | Shows a member as `/me` does |
+| Staff | `POST /members/:id/renewals` | Extends their term by `months`, from 1 to 120. Once the term is over, begins a new one on `starts_on` |
+| Staff | `DELETE /renewals/:id` | Takes back a member's latest renewal, before the first day that it added |
 | Staff | `GET /freezes` | Lists the freezes that haven't started, soonest first |
 | Staff | `DELETE /freezes/:id` | Cancels any freeze before it starts |
 | Staff | `GET /freezes.csv?month=2030-04` | Downloads a month's freezes for the accountant |
 | Anyone | `GET /healthz` | Says whether the server is taking requests. It doesn't check the database |
 
 A list has up to 100 `items`. For more, pass its `next` as `?after=`. To retry an enrollment, a
-freeze or a cancellation safely, send an `Idempotency-Key` header.
+freeze, a cancellation, a renewal or its taking back safely, send an `Idempotency-Key` header.
 
 A refused freeze gets 409, with the `code` `too_soon`, `outside_term`, `overlaps` or `over_limit`.
 `longest_that_fits` is null if no freeze can start on that day.
@@ -55,29 +61,41 @@ A refused freeze gets 409, with the `code` `too_soon`, `outside_term`, `overlaps
     {"error": "that would make more than 90 frozen days in 365", "code": "over_limit",
      "longest_that_fits": {"starts_on": "2030-09-01", "ends_on": "2030-11-19", "days": 80}}
 
-A refused cancellation gets 409, with the `code` `started` or `later_freeze`.
+A refused cancellation gets 409, with the `code` `started` or `later_freeze`. A refused renewal
+has `still_running`, `term_ended`, `too_soon` or `too_long`, and one that can't be taken back has
+`started`, `later_renewal` or `later_freeze`.
 
 ## What's proved, and what's tested
 ### Proved
-Of a new membership, and after every request or cancellation (src/guarantees.stet,
-src/membership.stet and `keep_rules` in src/memberships.stet):
-- No 365 days in a row have more than 90 frozen days.
-- The term ends on its original end date plus the frozen days.
-- A member is enrolled with a bill for each monthly date in their term, and no other. No change adds
-  or drops one.
-- Billing dates strictly increase, and none is in a freeze. Each is its original date plus the frozen
-  days before it.
-- A freeze is accepted exactly when it starts after today and within the term, overlaps no other, and
-  keeps to the limit. A refusal gives the first of those that it fails.
+Of a new membership, and after every request, cancellation, renewal or taking back
+(src/guarantees.stet, src/membership.stet, src/renewal.stet and `keep_rules` in src/memberships.stet):
+- No 365 days in a row have more than 90 frozen days, whichever terms they're in.
+- Terms never overlap, and each ends on its own original end plus its own frozen days.
+- A member is enrolled with a bill for each monthly date in their term, and no other. Only a renewal,
+  or taking one back, adds or drops one.
+- Across all terms, billing dates strictly increase, and none is in a freeze. Each lies in a term, and
+  is its original date plus that term's frozen days before it.
+- A freeze is accepted exactly when it starts after today and within the latest term, overlaps no
+  other, and keeps to the limit. A refusal gives the first of those that it fails.
 - An offered freeze is the longest from that day, and is accepted if neither the membership nor the
   date has changed. There's an offer whenever any freeze from that day would be accepted.
 - A freeze is canceled exactly when it hasn't started, and the others would still lie within the
-  term. A refusal says which of those it fails. A member's latest freeze can always be canceled
-  before it starts, and canceling one that was just booked puts every date back.
-- No freeze that has started, and no billing date that has come, is added, removed or moved.
+  term. One in an earlier term counts as started. A refusal says which of those it fails. A member's
+  latest freeze can always be canceled before it starts, and canceling one that was just booked puts
+  every date back.
+- A renewal is accepted exactly when NOTES.md allows it, and a refusal gives the first reason that
+  applies. It adds one bill for each of its months, on the term's next monthly dates, and the term's
+  original end becomes the day before the one after them. It moves no bill or freeze.
+- A renewal is taken back exactly when it's the latest, its first day hasn't come, and no freeze
+  starts in its days. A refusal gives the first reason that applies. That restores the term, and
+  removes just the bills that were originally due after its original end.
+- A renewal that was just made can be taken back, unless it begins a term that same day, and that puts
+  every date back.
+- No freeze that has started, and no billing date that has come, is added, removed or moved, except
+  that a new term which begins today is billed today.
 
-Of the routes (src/freezes.stet, src/members.stet, src/memberships.stet, src/report.stet and
-src/main.stet):
+Of the routes (src/freezes.stet, src/members.stet, src/memberships.stet, src/renewals.stet,
+src/report.stet and src/main.stet):
 - A request goes to the caller's membership, with the dates that they sent. Unless it ends before it
   starts, the route leaves the decision to the rules.
 - The rules go by the date that was read in the change's own transaction. That it's still that date
@@ -87,7 +105,12 @@ src/main.stet):
   the dates that were sent, and the term's end and billing dates that came back from saving it.
 - A cancellation is only reported as done if the rules accepted it. If they refuse it, the reply has
   their reason.
-- `GET /me` and `GET /members/:id` show the term, billing dates and freezes just as they were read.
+- A renewal, or its taking back, is put to the rules as it was sent once its member has been found,
+  and is only reported as done if they accepted it. If they refuse it, the reply has their reason. A
+  renewal's reply shows what came back from saving it.
+- `GET /me` and `GET /members/:id` show the terms, billing dates, freezes and renewals just as they
+  were read, with the freezes in the order of their dates. That the earlier terms are oldest first
+  is only tested.
 - A sheet's row counts exactly those days of its freeze that fall in the month that was asked for.
   Finding the month's freezes is only tested.
 
@@ -101,18 +124,20 @@ src/main.stet):
 - They're about calls that return, so they don't rule out a panic or running out of time.
 
 ### Checked at each save
-The limit, the term's end and the moved billing dates are checked again before a membership is
-saved, and a change that would leave one broken gets 500. That check is proved to pass exactly the
-memberships that keep those rules, with their freezes apart and within the term.
+The limit, the terms' order and ends, and the moved billing dates are checked again before a
+membership is saved, and a change that would leave one broken gets 500. That check is proved to pass
+exactly the memberships that keep those rules, with their freezes apart and each within a term.
 
 ### Only tested
 | What | How |
 |-|-|
-| Saved rows, replies, lists and sheets | Compared with a day-by-day model, through requests, cancellations, restarts and passing days (src/whole_gym.tests) |
+| Saved rows, replies, lists and sheets | Compared with a day-by-day model, through requests, cancellations, renewals, lapses, restarts and passing days (src/whole_gym.tests) |
+| Finding members by month or address | Examples, at a month's first and last days, and over two pages |
+| Members who were stored before there were renewals | Renewed after the migration has run on their rows |
 | Which freezes a sheet has | Also at a year's end, in February, after they've started, and over many batches |
-| The date at the gym | Around midnight in three time zones, for requests, cancellations and the upcoming list. Also with midnight falling at each step of a slow change |
+| The date at the gym | Around midnight in three time zones, for requests, cancellations and the upcoming list. Also with midnight falling at each step of a slow booking, cancellation, renewal or taking back |
 | Codes, tokens, and who may call each route | Examples, and each route as each kind of caller |
 | That no reply gives away another's freeze, or who is a member | One scene with the secret and one without, but see NOTES.md on ids. How long a reply takes isn't compared |
-| Races | Simulated between requests, cancellations and codes. test/two_servers.py races two built servers for a code and for the limit |
-| Crashes and retries | Simulated for a request, but not for a cancellation or an enrollment |
-| The largest possible membership | slow/most_freezes.sh, which the gate doesn't run |
+| Races | Simulated between requests, cancellations, renewals and codes. test/two_servers.py races two built servers for a code, for the limit and for renewals |
+| Crashes and retries | Simulated for a request, a renewal and its taking back, but not for a cancellation or an enrollment |
+| The largest membership that can be made in a day | slow/most_freezes.sh, which the gate doesn't run |

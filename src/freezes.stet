@@ -18,7 +18,7 @@ import ./memberships
 pub fn add_routes(edit router: http.Router<Text>) {
   router.read("GET /freezes", list_upcoming)
 
-  // The largest membership takes about 50 ms to change, which a slow machine could stretch past the
+  // The largest membership takes about 80 ms to change, which a slow machine could stretch past the
   // usual limit.
   router.with(http.Options { cpu: 2s }, changes => {
     changes.change("POST /me/freezes", request_freeze)
