@@ -1,10 +1,7 @@
 # Notes
 
 ## Open questions
-- **Should staff be able to correct or end a membership?** They can't, and an address can be enrolled
-  only once. So a mistyped first term stays wrong, and whoever owns a mistyped address can sign in as
-  that member. A mistyped renewal that starts today can't be taken back either. Each would take a new
-  route, and a rule for the freezes and bills that are already there.
+None.
 
 ## Rules that must always hold
 1. Nobody is frozen for more than 90 days in any 365 days in a row, whatever renewals or lapses fall
@@ -21,12 +18,16 @@
 7. The accountant's sheets count each frozen day once, in the month that it falls in.
 8. A renewal adds exactly as many billing dates as it has months, and moves no billing date or freeze
    that I had. Taking it straight back puts every date back.
+9. Correcting my name or address changes none of my terms, billing dates, freezes or renewals, and
+   nothing about any other member.
+10. No two members ever have the same address.
 
 ## Other rules
 ### Terms and bills
 - Staff enroll each member with a first term. It lasts at most ten years, and has both dates in the
   years 1900 to 2999.
 - A term includes its first and last days.
+- A term can't be corrected or ended, nor can a renewal that has started.
 - A member is billed on the term's first day, and then on that day of each month, or on the last day
   of a month that's too short. The service keeps those dates, and takes no payments.
 - A bill is due on a term's last day, if that's a monthly date. So a year from January 15 to
@@ -68,6 +69,16 @@
   gives both its whole length and its days in the month. It may be downloaded before the month is
   over, and nothing marks it as unfinished.
 
+### Corrections
+- Staff can correct a member's name and address at any time, even once their term is over. Nobody is
+  mailed, and no record is kept of the old ones. Every sheet has the new ones, even a past month's.
+- A new address ends the member's token, and the codes that were mailed to the old address or are
+  waiting to be. Whoever has the old address may not be the member, so by rule 6 they have to sign in
+  at the new one. Freezes that were booked before then stay.
+- A new name, or the address that the member already has, ends no token or code.
+- The old address is free at once, to be enrolled or given to another member.
+- A bad correction gets 400 before an unknown member gets 404.
+
 ### Callers and requests
 - A booking, a cancellation, a renewal or its taking back is undone if it's still being saved at the
   gym's midnight, and gets 503. Sent again, it goes by the new date. Only one whose commit is under
@@ -78,7 +89,7 @@
   member's.
 - One IP address may ask for about 600 codes an hour, and try as many. After that it gets 429.
 - A retry with an idempotency key gets the first reply, even if that freeze has since been canceled,
-  or that renewal taken back.
+  that renewal taken back, or that name or address corrected.
 - There's no limit on how often a member may book and cancel.
 - Members, freezes and renewals are numbered in order, so a member's own ids tell them about how many
   of each the gym has had. They don't tell whose, or for which days.
