@@ -1,3 +1,4 @@
+import json
 import server/access_test { Customer }
 import server/scenarios { anonymous }
 import server/two_worlds
@@ -11,6 +12,7 @@ fn set_up_member(name: Str) -> Customer {
   _ = scenes.renew(member.get("/me").int_at("id"), 2)
   lapsed = scenes.enroll("{name}.lapsed", "2026-01-01", "2026-01-31")
   _ = scenes.renew(lapsed.int_at("id"), 1, "2027-04-01")
+  _ = scenes.correct(lapsed.int_at("id"), json.object().put("name", "{name} Moss").finish())
   _ = staff().get("/freezes.csv?month=2027-04")
   _ = staff().get("/members?ending=2028-03&email={name}@example.com")
   Customer {

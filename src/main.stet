@@ -13,6 +13,7 @@ import server/db { Db, Tx }
 import server/http
 import server/mail
 import ./access { Role }
+import ./corrections
 import ./database
 import ./day { Day }
 import ./freezes
@@ -24,7 +25,12 @@ import ./report
 import ./sessions
 
 // Only these write to the database, so a new route has to change a membership through its rules.
-claim never uses Db.write except [memberships.update, members.enroll, sessions.confirm_code]
+claim never uses Db.write except [
+  memberships.update,
+  members.enroll,
+  corrections.correct,
+  sessions.confirm_code,
+]
 
 // Every change goes by the date at the gym, as it was read in the change's own transaction.
 claim before memberships.update(_, _, day, _) inside db.change { last Day.today returned day }
@@ -36,6 +42,7 @@ claim before Membership.take_back(_, _, day) inside db.change { last Day.today r
 
 fn add_routes(edit router: http.Router<Text>) {
   members.add_routes(edit router)
+  corrections.add_routes(edit router)
   sessions.add_routes(edit router)
   freezes.add_routes(edit router)
   renewals.add_routes(edit router)

@@ -27,7 +27,7 @@ const max_term_years = 10
 // This leaves freezes plenty of room before the calendar ends, in 9999.
 type TermDate = Date where 1900 <= it.year <= 2999, "must be in the years 1900 to 2999"
 
-type Name = Text where 1 <= it.char_count() <= 200
+pub type Name = Text where 1 <= it.char_count() <= 200
 
 // A term includes both of its dates.
 data NewMember is Json { name: Name, email: Email, starts_on: TermDate, ends_on: TermDate }
@@ -52,7 +52,7 @@ pub data MemberView is Json {
   renewals: List<RenewalView>,
 }
 
-fn view(edit tx: Tx, member: Owner) -> MemberView {
+pub fn view(edit tx: Tx, member: Owner) -> MemberView {
   claim before memberships.find(_, found) { identical(found, member) }
   claim if succeeds {
     any memberships.find(_, _) returned stored { shows(result, stored) }

@@ -6,24 +6,9 @@ import server/scenarios { Reply, TestClient, becomes_true, move_clock, set_peer,
 import server/test_db
 import ./database
 import ./main
-import ./scenes { freeze, join, sign_in, staff, with_server }
+import ./scenes { freeze, go_to, in_june_2030, is_refused, join, sign_in, staff, with_server }
 
 with scenarios
-
-fn go_to(date: Str) {
-  move_clock((time.parse("{date}T09:00:00Z") else panic("a test has a bad date")) - Clock.now())
-}
-
-fn in_june_2030(scene: fn()) {
-  with_server(() => {
-    go_to("2030-06-01")
-    scene()
-  })
-}
-
-fn is_refused(reply: Reply, code: Str) -> Bool {
-  reply.status() == 409 and reply.text_at("code") == code
-}
 
 fn term(view: Reply) -> Text {
   "{view.text_at("starts_on")} {view.text_at("original_ends_on")} {view.text_at("ends_on")}"

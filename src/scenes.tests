@@ -1,10 +1,11 @@
 // Helpers for the tests that run the real server beside an empty database, on a simulated network
 // and clock. Each scene begins on 2027-03-01, just after 09:00 UTC.
 import json
+import time
 import server/db { Schema }
 import server/scenarios {
   Reply, TestClient, anonymous, as_user, becomes_true, checkpoint, last_as_reply,
-  mail_relay_address,
+  mail_relay_address, move_clock,
 }
 import server/test_db
 import ./database
@@ -19,6 +20,21 @@ pub fn settings() -> List<Text> {
 
 pub fn with_server(scene: fn()) {
   test_db.run(main.main, database.Migrations.steps, settings: settings().map(it => it[..]), scene)
+}
+
+pub fn go_to(date: Str) {
+  move_clock((time.parse("{date}T09:00:00Z") else panic("a test has a bad date")) - Clock.now())
+}
+
+pub fn in_june_2030(scene: fn()) {
+  with_server(() => {
+    go_to("2030-06-01")
+    scene()
+  })
+}
+
+pub fn is_refused(reply: Reply, code: Str) -> Bool {
+  reply.status() == 409 and reply.text_at("code") == code
 }
 
 pub fn with_token(name: Str, token: Str) -> TestClient {
@@ -86,3 +102,7 @@ pub fn renew(
 }
 
 pub fn take_back(id: Int, by: TestClient = staff()) -> Reply { by.delete("/renewals/{id}") }
+
+pub fn correct(member_id: Int, body: Str, by: TestClient = staff()) -> Reply {
+  by.patch("/members/{member_id}", body)
+}
