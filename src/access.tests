@@ -13,6 +13,7 @@ fn set_up_member(name: Str) -> Customer {
   lapsed = scenes.enroll("{name}.lapsed", "2026-01-01", "2026-01-31")
   _ = scenes.renew(lapsed.int_at("id"), 1, "2027-04-01")
   _ = scenes.correct(lapsed.int_at("id"), json.object().put("name", "{name} Moss").finish())
+  _ = scenes.readdress(lapsed.int_at("id"), "{name}.moss")
   _ = staff().get("/freezes.csv?month=2027-04")
   _ = staff().get("/members?ending=2028-03&email={name}@example.com")
   Customer {

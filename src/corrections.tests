@@ -1,6 +1,9 @@
 import csv
-import server/scenarios { anonymous }
-import ./scenes { freeze, in_june_2030, join, staff }
+import server/scenarios { anonymous, checkpoint, set_peer, wait }
+import ./scenes {
+  freeze, go_to, in_june_2030, is_refused, join, mailed_code, readdress, send_code, sign_in, staff,
+  with_server,
+}
 
 with scenarios
 
@@ -14,7 +17,7 @@ test "a corrected name shows wherever the member does, and nothing else changes"
   in_june_2030(() => {
     new = scenes.new_member("ann", "2030-01-15", "2031-01-14").replace(`"ann"`, `"Ann Lee"`)
     expect staff().post("/members", new).text_at("name") == "Ann Lee"
-    ann = scenes.sign_in("ann")
+    ann = sign_in("ann")
     _ = freeze(ann, "2030-07-01", "2030-07-10")
     before = scenes.renew(1, 12)
     bo = scenes.enroll("bo")
@@ -41,7 +44,11 @@ test "a bad correction, or one that isn't the staff's, changes nothing" {
     for body in [
       `{}`,
       `{"name": null}`,
+      `{"name": null, "email": null}`,
       `{"name": ""}`,
+      `{"name": "", "email": "diana@example.com"}`,
+      `{"name": "Diana", "email": ""}`,
+      `{"email": "diana@gmail"}`,
       `{"name": 7}`,
       `{"name": "Di\u0000"}`,
       `{"name": "Diana", "email": "di"}`,
@@ -80,5 +87,131 @@ test "a retry gets the first reply, and doesn't make the correction again" {
     again = scenes.correct(1, `{"name": "Dee"}`, by: desk)
     expect again.status() == 200 and again.text_at("name") == "Dee" and again.body == first.body
     expect staff().get("/members/1").text_at("name") == "Diana"
+  })
+}
+
+// ## Addresses
+
+test "a member is found at their corrected address and signs in there, and the old one is free" {
+  in_june_2030(() => {
+    mistyped = scenes.new_member("bo", "2030-01-15", "2031-01-14").replace("example", "exmaple")
+    before = staff().post("/members", mistyped)
+    since = checkpoint()
+    corrected = scenes.correct(1, `{"email": "Bo@Example.com"}`)
+    expect corrected.status() == 200 and corrected.text_at("email") == "bo@example.com"
+    expect corrected.body == before.body.replace("exmaple", "example")
+    wait(20s)
+    expect since.outgoing_calls("MAIL").is_empty()
+
+    expect staff().get("/members?email=bo@example.com").int_at("items.0.id") == 1
+    expect staff().get("/members?email=bo@exmaple.com").json_at("items") == "[]"
+    expect freeze(sign_in("bo"), "2030-08-01", "2030-08-05").text_at("term_ends_on") == "2031-01-19"
+    expect staff().get("/freezes").text_at("items.0.email") == "bo@example.com"
+
+    di = staff().post("/members", mistyped.replace(`"bo"`, `"Di"`))
+    expect di.status() == 201 and di.int_at("id") == 2 and di.json_at("freezes") == "[]"
+    expect is_refused(scenes.enroll("bo"), "email_taken")
+  })
+}
+
+test "another member's address is refused, along with the name, and the member's own is fine" {
+  in_june_2030(() => {
+    ann = scenes.enroll("ann", "2030-01-15", "2031-01-14")
+    cy = join("cy", "2030-01-15", "2031-01-14")
+    before = cy.get("/me").body
+    taken = `{"name": "Cyrus", "email": "ANN@example.com"}`
+    expect is_refused(scenes.correct(2, taken), "email_taken") and cy.get("/me").body == before
+    expect scenes.correct(999, taken).status() == 404
+    expect scenes.correct(2, `{"name": "cy", "email": null}`).body == before
+
+    corrected = scenes.correct(2, `{"name": "Cyrus", "email": "CY@example.com"}`)
+    expect corrected.status() == 200 and corrected.body == before.replace(`"cy"`, `"Cyrus"`)
+    expect staff().get("/members/1").body == ann.body
+  })
+}
+
+test "a member whose term is over is corrected, in past months' sheets too" {
+  with_server(() => {
+    _ = freeze(join("ed", "2029-01-01", "2029-12-31"), "2029-03-01", "2029-03-10")
+    go_to("2030-06-01")
+    corrected = scenes.correct(1, `{"name": "Ed Moss", "email": "moss@example.com"}`)
+    expect corrected.status() == 200 and corrected.text_at("ends_on") == "2030-01-10"
+    expect sheet("2029-03") == ["Ed Moss, moss@example.com, 10"]
+  })
+}
+
+// ## Whoever has the old address
+
+test "a new address ends the member's token and the old address's codes, and nobody else's" {
+  with_server(() => {
+    (stranger, bo) = (join("an"), join("bo"))
+    _ = freeze(stranger, "2027-04-01", "2027-04-10")
+    (strangers_code, bos_code) = (mailed_code("an"), mailed_code("bo"))
+    corrected = scenes.correct(1, `{"name": null, "email": "ann@example.com"}`)
+    expect corrected.int_at("freezes.size") == 1
+
+    expect stranger.get("/me").status() == 401 and stranger.delete("/me/freezes/1").status() == 401
+    expect freeze(stranger, "2027-05-01", "2027-05-10").status() == 401
+    expect send_code("an", strangers_code).status() == 403
+    expect send_code("ann", strangers_code).status() == 403
+    expect sign_in("ann").get("/me").body == corrected.body and stranger.get("/me").status() == 401
+    expect bo.get("/me").status() == 200 and send_code("bo", bos_code).status() == 201
+  })
+}
+
+test "an old token or code doesn't work for whoever is given the address next" {
+  with_server(() => {
+    stranger = join("an")
+    code = mailed_code("an")
+    _ = scenes.enroll("bo")
+    expect readdress(1, "ann").status() == 200
+
+    (id, given) = match each(1, 2, 3) {
+      3 => (3, scenes.enroll("an"))
+      member_id => (member_id, readdress(member_id, "an"))
+    }
+
+    expect given.text_at("email") == "an@example.com"
+    expect stranger.get("/me").status() == 401 and send_code("an", code).status() == 403
+    expect sign_in("an").get("/me").int_at("id") == id
+  })
+}
+
+test "the old address is mailed no code, even one that was waiting for the relay" {
+  with_server(() => {
+    _ = scenes.enroll("an")
+    set_peer("smtp", :down)
+    _ = scenes.ask_for_code("an")
+    wait(10s)
+    expect readdress(1, "ann").status() == 200
+
+    since = checkpoint()
+    set_peer("smtp", :ok)
+    _ = scenes.ask_for_code("an")
+    wait(2m)
+    expect since.outgoing_calls("MAIL").is_empty()
+  })
+}
+
+test "a new name, the same address or a refusal ends no token or code" {
+  with_server(() => {
+    (ann, bo) = (join("ann"), join("bo"))
+    code = mailed_code("ann")
+    expect scenes.correct(1, `{"name": "Ann Park"}`).status() == 200
+    expect readdress(1, "ANN").status() == 200 and is_refused(readdress(1, "bo"), "email_taken")
+    expect ann.get("/me").status() == 200 and bo.get("/me").status() == 200
+    expect send_code("ann", code).status() == 201
+  })
+}
+
+test "a retry doesn't sign the member out again" {
+  with_server(() => {
+    _ = scenes.enroll("an")
+    desk = staff().with_header("idempotency-key", "k")
+    first = readdress(1, "anne", by: desk)
+    _ = readdress(1, "ann")
+    ann = sign_in("ann")
+    expect readdress(1, "anne", by: desk).body == first.body
+    expect ann.get("/me").text_at("email") == "ann@example.com"
   })
 }

@@ -135,11 +135,15 @@ fn enroll(staff: Staff<Text>, edit tx: Tx, new: NewMember) -> Created<MemberView
     values ({new.name}, {new.email}, {new.starts_on}, {new.ends_on}, {new.ends_on})
     on conflict (email) do nothing returning *
     """)
-    else fail error.conflict("that address is already enrolled", code: "email_taken")
+    else fail email_taken()
 
   member = access.member_for_staff(staff, profile.id)
   memberships.create(edit tx, member, Membership(new.starts_on, new.ends_on))
   Created(view(edit tx, member))
+}
+
+pub fn email_taken() -> error.Error {
+  error.conflict("that address is already enrolled", code: "email_taken")
 }
 
 // An empty value gets 400, so that a blank search doesn't pass for a match with the first member.

@@ -106,3 +106,7 @@ pub fn take_back(id: Int, by: TestClient = staff()) -> Reply { by.delete("/renew
 pub fn correct(member_id: Int, body: Str, by: TestClient = staff()) -> Reply {
   by.patch("/members/{member_id}", body)
 }
+
+pub fn readdress(member_id: Int, name: Str, by: TestClient = staff()) -> Reply {
+  correct(member_id, json.object().put("email", "{name}@example.com").finish(), by)
+}

@@ -3,7 +3,7 @@
 import error
 import json { Json }
 import smtp
-import server/auth
+import server/auth { Owner }
 import server/db { Tx }
 import server/email_codes
 import server/http { Accepted, Anyone }
@@ -81,4 +81,11 @@ fn confirm_code(_: Anyone<Confirmations>, edit tx: Tx, sent: Confirmation) -> ht
     set token_hash = excluded.token_hash, expires_at = excluded.expires_at
     """)
   http.json_with_token(201, "token", token)
+}
+
+// Ends the member's token, and the codes for `email`, including any that are waiting to be mailed.
+pub fn sign_out(edit tx: Tx, member: Owner, email: Email) {
+  // The codes come first, as in `confirm_code`, so that the two don't deadlock.
+  email_codes.end_all(edit tx, "{email}", codes)
+  tx.execute("delete from {access.own_session(member)}")
 }
