@@ -74,7 +74,8 @@ None.
   mailed, and no record is kept of the old ones. Every sheet has the new ones, even a past month's.
 - A new address ends the member's token, and the codes that were mailed to the old address or are
   waiting to be. Whoever has the old address may not be the member, so by rule 6 they have to sign in
-  at the new one. Freezes that were booked before then stay.
+  at the new one. Freezes that were booked before then stay. A request that was on its way with the
+  old token does nothing, and gets 401, or 503 if its body took some seconds to come.
 - A new name, or the address that the member already has, ends no token or code.
 - The old address is free at once, to be enrolled or given to another member.
 - A bad correction gets 400 before an unknown member gets 404.

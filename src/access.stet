@@ -1,6 +1,7 @@
 // Who is calling, and which rows they may reach. A statement takes each table from one of these
 // functions, and the library adds the owner's condition, so a handler can't forget it.
 
+import codec
 import error
 import keys
 import smtp
@@ -30,10 +31,15 @@ pub fn sign_in(request: http.SignInRequest, staff_token: keys.Key) -> auth.SignI
 
   if proof is not none { return auth.by_proof(proof, Int(Role.staff)) }
 
-  auth.by_hash(request.bearer(), hash => {
-    session = Sessions.whole().find_by_token<Session>("token_hash", hash) else return :unknown
-    :found("{session.member_id}", Int(Role.member))
-  })
+  // A member is known by their id. It's followed by their token's hash, for `Member.admit`.
+  auth.by_hash_with_id(
+    request.bearer(),
+    hash => {
+      session = Sessions.whole().find_by_token<Session>("token_hash", hash) else return :unknown
+      :found("{session.member_id}:{codec.hex(hash)}", Int(Role.member))
+    },
+    caller => copy caller.cut(':').0,
+  )
 }
 
 // A member who has confirmed their address. Staff are signed in too, but have no membership.
@@ -42,8 +48,16 @@ pub check Member { pub readonly owner: Owner }
 pub Member is verbs.Caller<Text> {
   checks = ["member"]
 
-  fn admit(take by: SignedIn<Text>, _given: (), edit _tx: verbs.NoDatabase) -> Member {
+  fn admit(take by: SignedIn<Text>, _given: (), edit tx: Tx) -> Member {
     if by.role != Int(Role.member) { fail error.forbidden("only a member can do that") }
+
+    // `sign_in` ran before this transaction, and a new address may have ended the token since.
+    hash = by.id.cut(':').1 else panic("a member is signed in with a hash")
+    session = tx.one<Session>(
+      "select member_id from {own_session(by.owner())} where token_hash = decode({hash}, 'hex')"
+    )
+    if session is none { fail error.new(401) }
+
     Member { owner: by.owner() }
   }
 }

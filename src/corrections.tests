@@ -1,8 +1,9 @@
 import csv
-import server/scenarios { anonymous, checkpoint, set_peer, wait }
+import tasks
+import server/scenarios { anonymous, becomes_true, checkpoint, set_peer, wait }
 import ./scenes {
   freeze, go_to, in_june_2030, is_refused, join, mailed_code, readdress, send_code, sign_in, staff,
-  with_server,
+  with_server, with_token,
 }
 
 with scenarios
@@ -213,5 +214,98 @@ test "a retry doesn't sign the member out again" {
     ann = sign_in("ann")
     expect readdress(1, "anne", by: desk).body == first.body
     expect ann.get("/me").text_at("email") == "ann@example.com"
+  })
+}
+
+// ## Races and faults
+
+test "of those who are given one address at the same moment, just one gets it" {
+  set_time_limit(120s)
+  with_server(() => {
+    for name in ["ann", "bo"] { _ = scenes.enroll(name) }
+    replies = simulate(only: [], () => tasks.map_index(3, i => {
+      if i == 0 { scenes.enroll("CY") } else { readdress(i, "cy") }
+    }))
+
+    expect replies.count(reply => is_refused(reply, "email_taken")) == 2
+    holders = staff().get("/members?email=cy@example.com")
+    expect holders.int_at("items.size") == 1
+    expect replies.any(it => it.status() < 300 and it.int_at("id") == holders.int_at("items.0.id"))
+  })
+}
+
+test "corrections, a booking and a renewal that come together are all kept" {
+  set_time_limit(120s)
+  with_server(() => {
+    ann = join("ann")
+    statuses = simulate(only: [], () => tasks.map_index(4, i => match i {
+      0 => freeze(ann, "2027-04-01", "2027-04-10").status()
+      1 => scenes.correct(1, `{"name": "Ann Park"}`).status()
+      2 => scenes.renew(1, 1).status()
+      else => readdress(1, "park").status()
+    }))
+
+    // The booking is too late if the new address has ended its token.
+    expect statuses[0] is 201 | 401 and statuses[1..] == [200, 201, 200]
+    shown = staff().get("/members/1")
+    expect shown.text_at("name") == "Ann Park" and shown.text_at("email") == "park@example.com"
+    expect shown.text_at("ends_on") == if statuses[0] == 201 { "2028-02-24" } else { "2028-02-14" }
+  })
+}
+
+test "a code that's sent as its address is corrected leaves no token that works" {
+  set_time_limit(120s)
+  with_server(() => {
+    _ = scenes.enroll("an")
+    code = mailed_code("an")
+    (corrected, confirmed) =
+      simulate(only: [], () => tasks.all(() => readdress(1, "ann"), () => send_code("an", code)))
+
+    expect corrected.status() == 200
+    if confirmed.status() == 201 {
+      expect with_token("an", confirmed.text_at("token")).get("/me").status() == 401
+    } else {
+      expect confirmed.status() == 403
+    }
+  })
+}
+
+// After a hold of a few seconds, the library checks the token again itself, and answers 503.
+test "a booking whose body is held back until the address has been corrected is refused" {
+  with_server(() => {
+    (hold, status) = each((2s, 401), (10s, 503))
+    stranger = join("an").with_slow_body(hold)
+    signs_in = each(false, true)
+    sent_at = Clock.now()
+    (booked, _) = tasks.all(
+      () => freeze(stranger, "2027-04-01", "2027-04-10"),
+      () => {
+        wait(100ms)
+        expect readdress(1, "ann").status() == 200
+        if signs_in { _ = sign_in("ann") }
+        expect Clock.now() < sent_at + hold
+      },
+    )
+
+    expect booked.status() == status and staff().get("/members/1").json_at("freezes") == "[]"
+  })
+}
+
+test "a correction is made whole or not at all through a fault, and a retry finishes it" {
+  set_time_limit(5m)
+  with_server(() => {
+    stranger = join("an")
+    before = stranger.get("/me").body
+    after = before.replace(`"an`, `"ann`)
+    desk = staff().with_header("idempotency-key", "k")
+    body = `{"name": "ann", "email": "ann@example.com"}`
+    _ = simulate(() => scenes.correct(1, body, by: desk))
+
+    expect becomes_true(2m, () => staff().get("/members/1").end is :status(200))
+    seen = stranger.get("/me")
+    expect seen.body == before or (seen.status() == 401 and staff().get("/members/1").body == after)
+
+    expect becomes_true(2m, () => scenes.correct(1, body, by: desk).end is :status(200))
+    expect staff().get("/members/1").body == after and stranger.get("/me").status() == 401
   })
 }

@@ -100,12 +100,14 @@ test "a freeze isn't booked or canceled by a change that's held up until its fir
     move_clock(midnight - 1m - Clock.now())
     before = ann.get("/me").body
     sender = if each(false, true) { ann.with_header("idempotency-key", "k") } else { copy ann }
-    wait(midnight - 500ms - 1s * each(0..10) - Clock.now())
+    seconds_left = each(0..=12)
+    wait(midnight - 500ms - 1s * seconds_left - Clock.now())
     set_peer("sql", :slow(1s))
     reply = book_or_cancel(sender, is_booking)
     is_in_time = Clock.now() < midnight + 1s
     set_peer("sql", :ok)
 
+    expect is_in_time or seconds_left < 12  // So no trip has been left out.
     expect (reply.status() == if is_booking { 201 } else { 204 }) == is_in_time
     expect (ann.get("/me").body != before) == is_in_time
     if not is_in_time {
