@@ -10,7 +10,8 @@ import ./scenes { freeze, join, sign_in, staff, with_server }
 
 with scenarios
 
-data Person { name: Text, client: TestClient, model: Model }
+// `mailbox` is the part of their address before @example.com.
+data Person { name: Text, mailbox: Text, client: TestClient, model: Model }
 
 // `who` is a position in the gym's people, so their id is one more.
 data Booking { id: Int, who: Int, first: Int, days: Int }
@@ -31,8 +32,15 @@ fn Booking.last(self) -> Int { @first + @days - 1 }
 // A term that starts on a 31st is billed on the last day of each month.
 fn new_person(name: Str, last_day: Int) -> Person {
   bills = List.filled_by(last_day + 1, day => day).filter(day => date(day + 1).ends_with("-01"))
-  Person { name, client: join(name, date(0), date(last_day)), model: Model(last_day, bills) }
+  Person {
+    name,
+    mailbox: name,
+    client: join(name, date(0), date(last_day)),
+    model: Model(last_day, bills),
+  }
 }
+
+fn Person.contact(self) -> Text { "{@name} {@mailbox}@example.com" }
 
 fn term_end(model: Model) -> Text { date(model.end()) }
 
@@ -111,15 +119,17 @@ fn Gym.cancel(edit self, booking: Booking, by: Int?) {
 fn Gym.pass_days(edit self, days: Int) {
   move_clock(24h * days)
   @today += days
+  @allow_sign_in()
+  for edit person in @people { person.client = sign_in(person.mailbox) }
+}
 
-  // A server mails an address five codes an hour, and moving the clock lets no time pass for that.
+// A server mails an address five codes an hour, and moving the clock lets no time pass for that.
+fn Gym.allow_sign_in(edit self) {
   @sign_ins += 1
   if @sign_ins % 5 == 0 {
     kill()
     start([])
   }
-
-  for edit person in @people { person.client = sign_in(person.name) }
 }
 
 fn Gym.step(edit self, edit rng: random.Rng) {
@@ -197,6 +207,37 @@ fn Gym.renewal_step(edit self, edit rng: random.Rng) {
   }
 }
 
+// There are three addresses for two people, so they clash, and take over each other's old ones.
+fn Gym.correction_step(edit self, edit rng: random.Rng) {
+  who = rng.below(2)
+  name: Text? = if rng.below(3) > 0 { "Lee, no. {rng.below(3)}" } else { none }
+  mailbox = ["ann", "bo", "cy"].get(rng.below(4))
+  var body = json.object()
+  if name is some(text) { body = body.put("name", text) }
+  if mailbox is some(text) { body = body.put("email", "{text.upper_ascii()}@Example.com") }
+  reply = scenes.correct(who + 1, body.finish())
+
+  if name is none and mailbox is none {
+    expect reply.status() == 400
+    @outcomes.add("correction empty")
+  } else if mailbox is some(text) and text == @people[1 - who].mailbox {
+    expect reply.status() == 409 and reply.text_at("code") == "email_taken"
+    @outcomes.add("correction taken")
+  } else {
+    expect reply.status() == 200 and reply.body == staff().get("/members/{who + 1}").body
+    if name is some(text) { @people[who].name = text }
+    if mailbox is some(text) and text != @people[who].mailbox {
+      expect @people[who].client.get("/me").status() == 401
+      @allow_sign_in()
+      @people[who].mailbox = text
+      @people[who].client = sign_in(text)
+      @outcomes.add("correction new address")
+    } else {
+      @outcomes.add("correction same address")
+    }
+  }
+}
+
 // ## What's saved, and what's read back
 
 fn lines(rows: List<List<Text?>>) -> List<Text> {
@@ -226,10 +267,15 @@ fn Gym.expect_rows(self) {
   ) == @bookings.map(it => "{it.id} {it.who + 1} {date(it.first)} {date(it.last())}")
 }
 
+fn contact_at(reply: Reply, path: Str) -> Text {
+  "{reply.text_at("{path}name")} {reply.text_at("{path}email")}"
+}
+
 fn Gym.expect_views(self) {
   in_order = @bookings.sorted_by(booking => booking.first)
   for who, person in @people {
     me = person.client.get("/me")
+    expect contact_at(me, "") == person.contact()
     expect me.text_at("starts_on") == date(person.model.latest().first_day)
     expect me.text_at("original_ends_on") == date(person.model.latest().last_day)
     expect me.text_at("ends_on") == term_end(person.model)
@@ -258,11 +304,16 @@ fn Gym.expect_views(self) {
   everyone = staff().get("/members")
   for who, person in @people {
     expect everyone.text_at("items.{who}.ends_on") == term_end(person.model)
+    expect contact_at(everyone, "items.{who}.") == person.contact()
   }
 
   listed = staff().get("/freezes")
+  upcoming = in_order.filter(booking => booking.first > @today)
   expect List.filled_by(listed.int_at("items.size"), at => listed.int_at("items.{at}.id"))
-    == in_order.filter(booking => booking.first > @today).map(booking => booking.id)
+    == upcoming.map(booking => booking.id)
+  for at, booking in upcoming {
+    expect contact_at(listed, "items.{at}.") == @people[booking.who].contact()
+  }
 }
 
 // Each member's rows in a month's sheet add up to their frozen days that have a date in that month.
@@ -277,6 +328,7 @@ fn Gym.expect_sheets(self) {
           .map(row => row[7].to_int() else panic("a row has no count"))
         expect counts.sum() == person.model.frozen.count(day => date(day).starts_with(month))
         expect not counts.has(0)
+        expect rows.all(row => row[1] != "{who + 1}" or "{row[2]} {row[3]}" == person.contact())
       }
     }
   }
@@ -331,5 +383,34 @@ test "every reply and saved row agrees with the model, through renewals and laps
       "later_freeze", "later_renewal", "started", "still_running", "taken back", "term_ended",
       "too_long", "too_soon",
     ]
+  })
+}
+
+test "every reply and saved row agrees with the model, through corrections too" {
+  set_time_limit(5m)
+  with_server(() => {
+    var rng = random.new(0)
+    var gym = Gym { people: [new_person("ann", 20), new_person("bo", 300)] }
+    gym.renew(0, 2, 40)
+    gym.renew(1, 2, none)
+    for who in 0..2 { gym.request(who, 50, 10) }
+
+    for _ in 0..160 {
+      match rng.below(3) {
+        0 => gym.step(edit rng)
+        1 => gym.renewal_step(edit rng)
+        else => gym.correction_step(edit rng)
+      }
+
+      gym.expect_rows()
+      gym.expect_views()
+    }
+
+    gym.expect_sheets()
+
+    // There were freezes and renewals for a correction to disturb, and it met each of its answers.
+    expect ["booked", "extension", "new term"].all(outcome => gym.outcomes.has(outcome))
+    expect gym.outcomes.keys().filter_map(it => it.strip_prefix("correction ")).sorted()
+      == ["empty", "new address", "same address", "taken"]
   })
 }
