@@ -1,7 +1,7 @@
 #!/usr/bin/env python3
 """Runs two copies of the built server on one database. They race for a code, for a member's last
-days and for renewals. Then they fill the longest first term, and one that has been renewed as often
-as it can be, with as many frozen days as each can hold."""
+days, for an address and for renewals. Then they fill the longest first term, and one that has been
+renewed as often as it can be, with as many frozen days as each can hold. That one is corrected."""
 import csv, json, os, re, subprocess, time, urllib.error, urllib.request
 from concurrent.futures import ThreadPoolExecutor
 from datetime import date, timedelta
@@ -70,6 +70,27 @@ def race():
     assert call("GET", "/me", token)[1]["ends_on"] == str(START + timedelta(364 + 90))
 
 
+def race_for_addresses():
+    def enroll(email, port=PORTS[0]):
+        member = {"name": "Di", "email": email, "starts_on": START, "ends_on": START}
+        return call("POST", "/members", STAFF, member, port)
+
+    def take(i, email):
+        if i >= len(ids):
+            return enroll(email, PORTS[i % 2])
+        return call("PATCH", f"/members/{ids[i]}", STAFF, {"email": email}, PORTS[i % 2])
+
+    # Six corrections and two enrollments want each address.
+    ids = [enroll(f"di{i}@example.com")[1]["id"] for i in range(6)]
+    for email in [f"wanted{n}@example.com" for n in range(20)]:
+        with ThreadPoolExecutor(8) as pool:
+            replies = list(pool.map(take, range(8), [email, email.upper()] * 4))
+        assert [reply.get("code") for _, reply in replies].count("email_taken") == 7, replies
+        holders = call("GET", f"/members?email={email}", STAFF)[1]["items"]
+        winners = [reply["id"] for status, reply in replies if status < 300]
+        assert [holder["id"] for holder in holders] == winners, replies
+
+
 def fill_longest_term():
     original_end = date(START.year + 10, 1, 1) - timedelta(1)
     token = join("bo@example.com", original_end)
@@ -128,6 +149,12 @@ def fill_renewed_term():
     status, renewed = renew(0)
     assert status == 201 and renewed["billing_dates"] == bills, renewed
 
+    # The longest name, and an address of 254 bytes.
+    longest = {"name": "😀" * 200, "email": f"{'c' * 64}@{'y' * 63}.{'y' * 63}.{'y' * 53}.example"}
+    corrected = call("PATCH", f"/members/{me['id']}", STAFF, longest)
+    assert corrected == (200, {**renewed, **longest}), corrected
+    assert call("GET", "/me", token, port=PORTS[1])[0] == 401
+
 
 env = {**os.environ, "STAFF_TOKEN": STAFF, "SMTP": "log", "MAIL_FROM": "desk@gym.example"}
 log = open("log", "a")
@@ -139,6 +166,7 @@ try:
     for port in PORTS:
         wait_for(lambda: call("GET", "/healthz", port=port)[0] == 200)
     race()
+    race_for_addresses()
     fill_longest_term()
     fill_renewed_term()
 finally:
