@@ -2,7 +2,8 @@
 
 An HTTP service on Postgres, with which a gym's members pause their memberships. A freeze extends
 the member's term and moves their later billing dates, up to 90 frozen days in any 365. Staff enroll
-members and renew them. SPEC.md has the brief, and NOTES.md has the decisions that it left open.
+members, renew them, and correct their names and addresses. SPEC.md has the brief, and NOTES.md has
+the decisions that it left open.
 
 ## Running it
 Build it with `stet build`, which writes tmp/main, or for production with `stet release`.
@@ -45,6 +46,7 @@ Then, in another terminal, with CODE from the server's log and TOKEN from the th
 | Staff | `POST /members` | Enrolls a `name` and `email`, for a term from `starts_on` to `ends_on` |
 | Staff | `GET /members` | Lists the members, each with their latest term's `ends_on`. `?ending=2031-01` keeps those that end in that month, and `?email=` the one with that address (write `+` as `%2B`) |
 | Staff | `GET /members/:id` | Shows a member as `/me` does |
+| Staff | `PATCH /members/:id` | Corrects their `name`, `email` or both, and shows them. A new address signs them out |
 | Staff | `POST /members/:id/renewals` | Extends their term by `months`, from 1 to 120. Once the term is over, begins a new one on `starts_on` |
 | Staff | `DELETE /renewals/:id` | Takes back a member's latest renewal, before the first day that it added |
 | Staff | `GET /freezes` | Lists the freezes that haven't started, soonest first |
@@ -53,7 +55,8 @@ Then, in another terminal, with CODE from the server's log and TOKEN from the th
 | Anyone | `GET /healthz` | Says whether the server is taking requests. It doesn't check the database |
 
 A list has up to 100 `items`. For more, pass its `next` as `?after=`. To retry an enrollment, a
-freeze, a cancellation, a renewal or its taking back safely, send an `Idempotency-Key` header.
+correction, a freeze, a cancellation, a renewal or its taking back safely, send an `Idempotency-Key`
+header.
 
 A refused freeze gets 409, with the `code` `too_soon`, `outside_term`, `overlaps` or `over_limit`.
 `longest_that_fits` is null if no freeze can start on that day.
@@ -63,7 +66,8 @@ A refused freeze gets 409, with the `code` `too_soon`, `outside_term`, `overlaps
 
 A refused cancellation gets 409, with the `code` `started` or `later_freeze`. A refused renewal
 has `still_running`, `term_ended`, `too_soon` or `too_long`, and one that can't be taken back has
-`started`, `later_renewal` or `later_freeze`.
+`started`, `later_renewal` or `later_freeze`. An enrollment or a correction with another member's
+address has `email_taken`.
 
 ## What's proved, and what's tested
 ### Proved
@@ -94,8 +98,8 @@ Of a new membership, and after every request, cancellation, renewal or taking ba
 - No freeze that has started, and no billing date that has come, is added, removed or moved, except
   that a new term which begins today is billed today.
 
-Of the routes (src/freezes.stet, src/members.stet, src/memberships.stet, src/renewals.stet,
-src/report.stet and src/main.stet):
+Of the routes (src/corrections.stet, src/freezes.stet, src/members.stet, src/memberships.stet,
+src/renewals.stet, src/report.stet and src/main.stet):
 - A request goes to the caller's membership, with the dates that they sent. Unless it ends before it
   starts, the route leaves the decision to the rules.
 - The rules go by the date that was read in the change's own transaction. That it's still that date
@@ -108,6 +112,13 @@ src/report.stet and src/main.stet):
 - A renewal, or its taking back, is put to the rules as it was sent once its member has been found,
   and is only reported as done if they accepted it. If they refuse it, the reply has their reason. A
   renewal's reply shows what came back from saving it.
+- A correction hands over for saving the fields that were sent, and any other as it was read, for the
+  member in its path. Its only other write is to sign them out, and its reply is their view as read
+  after the save. That those writes change no dates, and no other member, is only tested.
+- A new address is only saved once a search has found nobody with it, and the member and their old
+  address have been signed out. If the search finds someone, the reply is 409 `email_taken` and nothing
+  is written. Keeping the address signs nobody out, and is never refused as taken. The search and the
+  signing out themselves are only tested.
 - `GET /me` and `GET /members/:id` show the terms, billing dates, freezes and renewals just as they
   were read, with the freezes in the order of their dates. That the earlier terms are oldest first
   is only tested.
@@ -128,16 +139,20 @@ The limit, the terms' order and ends, and the moved billing dates are checked ag
 membership is saved, and a change that would leave one broken gets 500. That check is proved to pass
 exactly the memberships that keep those rules, with their freezes apart and each within a term.
 
+The database refuses to store one address for two members. That addresses reach it in lower case is
+only tested.
+
 ### Only tested
 | What | How |
 |-|-|
-| Saved rows, replies, lists and sheets | Compared with a day-by-day model, through requests, cancellations, renewals, lapses, restarts and passing days (src/whole_gym.tests) |
+| Saved rows, replies, lists and sheets | Compared with a day-by-day model, through requests, cancellations, renewals, corrections, lapses, restarts and passing days (src/whole_gym.tests) |
 | Finding members by month or address | Examples, at a month's first and last days, and over two pages |
 | Members who were stored before there were renewals | Renewed after the migration has run on their rows |
 | Which freezes a sheet has | Also at a year's end, in February, after they've started, and over many batches |
 | The date at the gym | Around midnight in three time zones, for requests, cancellations and the upcoming list. Also with midnight falling at each step of a slow booking, cancellation, renewal or taking back |
 | Codes, tokens, and who may call each route | Examples, and each route as each kind of caller |
+| That a new address shuts out whoever has the old one | Their token, their codes, mail that's waiting, and a sign-in or a booking that's under way |
 | That no reply gives away another's freeze, or who is a member | One scene with the secret and one without, but see NOTES.md on ids. How long a reply takes isn't compared |
-| Races | Simulated between requests, cancellations, renewals and codes. test/two_servers.py races two built servers for a code, for the limit and for renewals |
-| Crashes and retries | Simulated for a request, a renewal and its taking back, but not for a cancellation or an enrollment |
+| Races | Simulated between requests, cancellations, renewals, corrections and codes. test/two_servers.py races two built servers for a code, for the limit, for an address and for renewals |
+| Crashes and retries | Simulated for a request, a correction, a renewal and its taking back, but not for a cancellation or an enrollment |
 | The largest membership that can be made in a day | slow/most_freezes.sh, which the gate doesn't run |
