@@ -1,6 +1,6 @@
 import csv
 import tasks
-import server/scenarios { anonymous, becomes_true, checkpoint, set_peer, wait }
+import server/scenarios { Reply, anonymous, becomes_true, checkpoint, set_peer, wait }
 import ./scenes {
   freeze, go_to, in_june_2030, is_refused, join, mailed_code, readdress, send_code, sign_in, staff,
   with_server, with_token,
@@ -262,12 +262,42 @@ test "a code that's sent as its address is corrected leaves no token that works"
       simulate(only: [], () => tasks.all(() => readdress(1, "ann"), () => send_code("an", code)))
 
     expect corrected.status() == 200
-    if confirmed.status() == 201 {
-      expect with_token("an", confirmed.text_at("token")).get("/me").status() == 401
-    } else {
-      expect confirmed.status() == 403
-    }
+    expect_shut_out(confirmed)
   })
+}
+
+// Each trip to the database takes 100 ms, and either request begins in each of the other's trips.
+test "a code leaves no token that works, whichever step of the correction it's sent at" {
+  set_time_limit(120s)
+  with_server(() => {
+    _ = scenes.enroll("an")
+    code = mailed_code("an")
+    lead = 50ms + 100ms * each(0..12)
+    is_code_first = each(false, true)
+    set_peer("sql", :slow(100ms))
+    (corrected, confirmed) = tasks.all(
+      () => {
+        if is_code_first { wait(lead) }
+        readdress(1, "ann")
+      },
+      () => {
+        if not is_code_first { wait(lead) }
+        send_code("an", code)
+      },
+    )
+
+    set_peer("sql", :ok)
+    expect corrected.status() == 200
+    expect_shut_out(confirmed)
+  })
+}
+
+fn expect_shut_out(confirmed: Reply) {
+  if confirmed.status() == 201 {
+    expect with_token("an", confirmed.text_at("token")).get("/me").status() == 401
+  } else {
+    expect confirmed.status() == 403
+  }
 }
 
 // After a hold of a few seconds, the library checks the token again itself, and answers 503.

@@ -384,9 +384,18 @@ test "taking a renewal back and a freeze that needs its days can't both succeed"
   with_server(() => {
     ann = join("ann", "2027-04-01", "2027-04-30")
     _ = scenes.renew(1, 1)
+
+    // A booking first makes two trips to the database for its token, so the desk may make some too.
+    reads = each(0..=2)
     (taken_back, booked) = simulate(
       only: [],
-      () => tasks.all(() => scenes.take_back(1), () => freeze(ann, "2027-05-05", "2027-05-06")),
+      () => tasks.all(
+        () => {
+          for _ in 0..reads { _ = staff().get("/members") }
+          scenes.take_back(1)
+        },
+        () => freeze(ann, "2027-05-05", "2027-05-06"),
+      ),
     )
 
     ends_on = ann.get("/me").text_at("ends_on")
