@@ -71,65 +71,67 @@ address has `email_taken`.
 
 ## What's proved, and what's tested
 ### Proved
-Of a new membership, and after every request, cancellation, renewal or taking back
-(src/guarantees.stet, src/membership.stet, src/renewal.stet and `keep_rules` in src/memberships.stet):
+The rules keep these for a new membership, and through every booking, cancellation, renewal or taking
+back (src/guarantees.stet, src/membership.stet, src/renewal.stet and src/memberships.stet):
 - No 365 days in a row have more than 90 frozen days, whichever terms they're in.
 - Terms never overlap, and each ends on its own original end plus its own frozen days.
 - A member is enrolled with a bill for each monthly date in their term, and no other. Only a renewal,
   or taking one back, adds or drops one.
 - Across all terms, billing dates strictly increase, and none is in a freeze. Each lies in a term, and
   is its original date plus that term's frozen days before it.
-- A freeze is accepted exactly when it starts after today and within the latest term, overlaps no
-  other, and keeps to the limit. A refusal gives the first of those that it fails.
+- No change adds, removes or moves a freeze that has started or a billing date that has come, except
+  that a new term which begins today is billed today.
+
+They decide as follows. A refusal gives the first condition that fails, in the order given here.
+- A freeze is accepted exactly when it starts after today, starts within the latest term, overlaps no
+  other, and keeps to the limit.
 - An offered freeze is the longest from that day, and is accepted if neither the membership nor the
   date has changed. There's an offer whenever any freeze from that day would be accepted.
 - A freeze is canceled exactly when it hasn't started, and the others would still lie within the
-  term. One in an earlier term counts as started. A refusal says which of those it fails. A member's
-  latest freeze can always be canceled before it starts, and canceling one that was just booked puts
-  every date back.
-- A renewal is accepted exactly when NOTES.md allows it, and a refusal gives the first reason that
-  applies. It adds one bill for each of its months, on the term's next monthly dates, and the term's
-  original end becomes the day before the one after them. It moves no bill or freeze.
-- A renewal is taken back exactly when it's the latest, its first day hasn't come, and no freeze
-  starts in its days. A refusal gives the first reason that applies. That restores the term, and
-  removes just the bills that were originally due after its original end.
+  term. One in an earlier term counts as started. The freeze with the latest dates can always be
+  canceled before it starts, and canceling one that was just booked puts every date back.
+- A renewal is accepted exactly when it extends a term that isn't over, or follows one that is with a
+  new term from today or later, and leaves at most 120 billing dates after today and an original end
+  no later than 2999.
+- A renewal adds a bill for each of its months, on the term's next monthly dates, and moves no bill or
+  freeze. The term's original end becomes the day before the next monthly date after those.
+- A renewal is taken back exactly when the days that it added haven't begun, it's the member's latest,
+  and no freeze starts in those days. That restores the term, and removes just the bills that were
+  originally due after the restored term's original end.
 - A renewal that was just made can be taken back, unless it begins a term that same day, and that puts
   every date back.
-- No freeze that has started, and no billing date that has come, is added, removed or moved, except
-  that a new term which begins today is billed today.
 
-Of the routes (src/corrections.stet, src/freezes.stet, src/members.stet, src/memberships.stet,
-src/renewals.stet, src/report.stet and src/main.stet):
-- A request goes to the caller's membership, with the dates that they sent. Unless it ends before it
-  starts, the route leaves the decision to the rules.
-- The rules go by the date that was read in the change's own transaction. That it's still that date
-  once the rows are written is checked on every change.
-- What's handed over for saving is just what the rules made of the membership, or the new one.
-- A refused request's reply is a 409 with the rules' own reason and offer. A booking's is a 201 with
-  the dates that were sent, and the term's end and billing dates that came back from saving it.
-- A cancellation is only reported as done if the rules accepted it. If they refuse it, the reply has
-  their reason.
-- A renewal, or its taking back, is put to the rules as it was sent once its member has been found,
-  and is only reported as done if they accepted it. If they refuse it, the reply has their reason. A
-  renewal's reply shows what came back from saving it.
-- A correction hands over for saving the fields that were sent, and any other as it was read, for the
-  member in its path. Its only other write is to sign them out, and its reply is their view as read
-  after the save. That those writes change no dates, and no other member, is only tested.
-- A new address is only saved once a search has found nobody with it, and the member and their old
-  address have been signed out. If the search finds someone, the reply is 409 `email_taken` and nothing
-  is written. Keeping the address signs nobody out, and is never refused as taken. The search and the
-  signing out themselves are only tested.
+The routes keep these (src/corrections.stet, src/freezes.stet, src/members.stet,
+src/memberships.stet, src/renewals.stet, src/report.stet and src/main.stet):
+- A booking goes to the caller's own membership, and a renewal to the member in its path. The rules
+  are given the dates, months or id that were sent.
+- A booking, a cancellation, a renewal or its taking back is only reported as done if the rules
+  accepted it. If they refuse it, the reply has their reason, and for a booking their offer.
+- Those four changes go by the date that was read in their own transaction. Each checks that it's
+  still that date once its rows are written.
+- A booking's reply has the dates that were sent, and the term's end and billing dates that came back
+  from saving. A renewal's reply shows the membership that came back from saving.
+- A correction asks to save the fields that were sent, and any other as it was, for the member in its
+  path. Its only other write is to sign them out, and its reply shows them as read after the save.
+  That those writes change no dates, and no other member, is only tested.
+- A new address is only saved once a search has found nobody with it, and the member's token and the
+  old address's codes have been ended. If the search finds someone, the reply is 409 `email_taken` and
+  nothing is written. Keeping the address signs nobody out, and is never refused as taken. That the
+  search and the signing out work is only tested.
 - `GET /me` and `GET /members/:id` show the terms, billing dates, freezes and renewals just as they
   were read, with the freezes in the order of their dates. That the earlier terms are oldest first
   is only tested.
-- A sheet's row counts exactly those days of its freeze that fall in the month that was asked for.
-  Finding the month's freezes is only tested.
+- A sheet's `days_in_month` counts exactly those days of the freeze that fall in the month that was
+  asked for. Finding the month's freezes, and the other columns, are only tested.
 
 ### Where the proofs stop
-- They can't see what SQL does. Locking, saving, and reading the right rows in the right order are
-  only tested, and so is the id in a booking's reply.
-- Those about views, cancellations and sheets are of the functions that do the work. That each route
-  calls them, and sends what they return, is only tested.
+- The routes should refuse no valid request that the rules would accept, and should save exactly the
+  change that the rules made. Both are only tested. What's proved is that whatever they do ask to save
+  keeps the first five rules above.
+- The proofs can't see what SQL does. Locking, saving, and reading the right rows in the right order
+  are only tested, and so is the id in a booking's reply.
+- For views, cancellations and sheets, the proofs are of the functions that do the work. That each
+  route calls them for the right member, and sends what they return, is only tested.
 - They take the caller and the date at the gym as given, and assume that no other program writes
   these tables. Reading a date from JSON or SQL, and writing one, are only tested.
 - They're about calls that return, so they don't rule out a panic or running out of time.
