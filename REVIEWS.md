@@ -56,3 +56,56 @@ claims say less. In a scratch copy, `stet prove` still passed with these slips, 
 - A freeze of over 30 days, or a renewal of over 12 months, got 400 before the rules saw it.
 
 The committed code has neither slip, and README.md now calls those parts only tested.
+
+## 2027-01-07, of c446370
+No bug found. The code is as it was for the review above, so this one looked where that didn't.
+
+### For the owner to decide
+Each of these was seen in the built server. The notes don't give the first two.
+
+9. **A restored backup brings back tokens that had ended, though the log says otherwise.** A member
+   signed in, the database was dumped, and they signed in again, so the first token got 401. The dump
+   was restored and marked as a copy, as `stet doc SQL-OPERATIONS.backups` says. The server logged
+   that "sessions and codes" had been cleared, but the first token booked a freeze. It isn't counted
+   as a bug, since a restore undoes every later change, and a token lasts only 24 hours.
+10. **A `STAFF_TOKEN` that ends in a line break locks the staff out.** That's easily done with a
+    secret that's kept in a file. The server starts, and the token without the break gets 401.
+
+NOTES.md or README.md gives the rest. They're here because each could hurt someone.
+
+11. **A gym that leaves out `TIME_ZONE` gets no warning, and goes by UTC's date.** At 10:00 on
+    January 8 in Sydney, a member canceled a freeze that began that day, and booked it again. That
+    day's bill moved both times, though it may have been taken already.
+12. **A mistyped first term can't be mended.** Enrolled for 2072 in place of 2027, a member gets
+    `outside_term` for a freeze this year. A renewal from today gets `still_running`, and enrolling
+    them again gets `email_taken`. The desk can only give that record another address and start a
+    new one, which has a fresh 90 days.
+13. **A server from before renewals that's left running can block a member's renewals.** README.md
+    says to stop it, but nothing enforces that. After it booked a freeze for a renewed member,
+    renewing them and taking the renewal back both got 500. Their next booking on the new build
+    mended that.
+
+### What was tried
+- **Days passing:** three pairs of running servers had their clocks moved through more than 20 years
+  each, in Santiago, Berlin and Lord Howe, always to just after or just before midnight. All 42,000
+  random bookings, cancellations, renewals and takings back agreed with a new day-by-day model, as
+  did the sheets and both lists. Tokens and codes ended on time.
+- **Midnight:** 16 callers went through a real one in Yangon. Then it was put at 15 points in each
+  kind of change, with and without a key, on a slow link to the database. No success came more than
+  one round trip late, and no refusal or 503 changed anything.
+- **Upgrading:** a build from before renewals, and then two of this one started at once on its
+  database. Members, tokens, codes and retries all carried over, and the old build wouldn't restart.
+- **Reading during changes:** 277 sheets and walks through the upcoming list, while another server
+  booked, canceled and corrected. No freeze was lost or repeated, and no member had two names.
+- **Restarts:** 1,500 enrollments with keys through 20 stops and kills, each made once with all its
+  bills. A code that was waiting for a relay came after a kill, unless the address had been corrected.
+  A server that hung in mid-change held that member up for 9 s at most.
+- **Strangers and greedy callers:** behind a proxy, forging `X-Forwarded-For` didn't lift the limit,
+  and a member's code came 1.3 s after 10,000 strangers' requests. Asking for a code, or trying a
+  wrong one, took as long for a member as for anyone else. While 40 callers changed a membership with
+  1,170 freezes, another member's bookings took 0.11 s at most.
+- **Settings:** a database role with another date style and time zone, a pool of one connection, and
+  bad time zones and senders. A server whose clock was 61 minutes ahead of the database's mailed no
+  code, but one that was 59 minutes ahead or two hours behind did.
+- **Not tried:** a connection pooler, a failover, or opening a sheet in a spreadsheet. What README.md
+  calls proved wasn't checked again.
