@@ -21,6 +21,7 @@ None.
 9. Correcting my name or address changes none of my terms, billing dates, freezes or renewals, and
    nothing about any other member.
 10. No two members ever have the same address.
+11. Once my token has ended, neither a restart nor a restore that's marked as a copy brings it back.
 
 ## Other rules
 ### Terms and bills

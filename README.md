@@ -35,6 +35,20 @@ Then, in another terminal, with CODE from the server's log and TOKEN from the th
     curl 127.0.0.1:8080/me/freezes -H "Authorization: Bearer TOKEN" --json '{"starts_on": "2030-04-01", "ends_on": "2030-04-10"}'
     curl '127.0.0.1:8080/freezes.csv?month=2030-04' -H "$staff"
 
+### Restoring a backup
+A backup has tokens and codes that have ended since it was made. So after any kind of restore, and
+before a server starts on it, mark the database as a copy, as the last line here does:
+
+    pg_dump -Fc -f gym.dump gym
+
+    createdb -O gym_role restored
+    pg_restore -d restored gym.dump
+    psql -d restored -c "update public.st_origin set is_copy = true"
+
+The first start on a marked copy ends every member's token and code, and an ordinary restart ends
+none. Make that start with the newest build, since an older one may use up the mark and leave the
+tokens. A restore also undoes corrections, so repeat any new addresses before you let members in.
+
 ## Routes
 | Who | Route | What it does |
 |-|-|-|
@@ -154,6 +168,7 @@ only tested.
 | The date at the gym | Around midnight in three time zones, for requests, cancellations and the upcoming list. Also with midnight falling at each step of a slow booking, cancellation, renewal or taking back |
 | Codes, tokens, and who may call each route | Examples, and each route as each kind of caller |
 | That a new address shuts out whoever has the old one | Their token, their codes, mail that's waiting, and a sign-in or a booking that's under way |
+| That an ended token or code stays ended | Every one that was given out is tried again, through random sign-ins, corrections, restarts, backups and restores (src/restores.tests) |
 | That no reply gives away another's freeze, or who is a member | One scene with the secret and one without, but see NOTES.md on ids. How long a reply takes isn't compared |
 | Races | Simulated between requests, cancellations, renewals, corrections and codes. test/two_servers.py races two built servers for a code, for the limit, for an address and for renewals |
 | Crashes and retries | Simulated for a request, a correction, a renewal and its taking back, but not for a cancellation or an enrollment |

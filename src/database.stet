@@ -80,5 +80,7 @@ pub Migrations is db.Schema {
         create index renewal_by_member on renewal (member_id, id)
         """,
     ).block_rollback(),
+    // A backup has tokens that have ended since it was made.
+    db.clear_in_copies("delete from session"),
   ]
 }
