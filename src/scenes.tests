@@ -65,7 +65,10 @@ pub fn mailed_code(name: Str) -> Text {
   since = checkpoint()
   expect ask_for_code(name).status() == 202
   expect becomes_true(20s, () => not since.outgoing_calls("MAIL {name}@example.com").is_empty())
-  mail = last_as_reply(since.outgoing_calls("MAIL {name}@example.com"))
+  code_in(last_as_reply(since.outgoing_calls("MAIL {name}@example.com")))
+}
+
+pub fn code_in(mail: Reply) -> Text {
   (_, after) = mail.body.cut_text("Your code is ")
   after?.words().first() else panic("the mail has no code")
 }

@@ -1,7 +1,10 @@
 import tasks
-import server/scenarios { anonymous, becomes_true, checkpoint, move_clock, set_peer, wait }
+import server/scenarios {
+  anonymous, becomes_true, checkpoint, last_as_reply, move_clock, set_peer, wait,
+}
 import ./scenes {
-  ask_for_code, join, mailed_code, send_code, sign_in, staff, with_server, with_token,
+  ask_for_code, code_in, in_june_2030, join, mailed_code, send_code, sign_in, staff, with_server,
+  with_token,
 }
 
 with scenarios
@@ -82,5 +85,41 @@ test "a token lasts for a day, or until the member gets another" {
     move_clock(1h)
     expect second.get("/me").status() == 401
     expect sign_in("ann").get("/me").status() == 200
+  })
+}
+
+// ## The limits on codes
+
+test "a member gets a code at once when their address is corrected, however often they had asked" {
+  in_june_2030(() => {
+    mistyped = scenes.new_member("bo", "2030-01-15", "2031-01-14").replace("example", "exmaple")
+    expect staff().post("/members", mistyped).status() == 201
+    since = checkpoint()
+    for _ in 0..20 { expect ask_for_code("bo").status() == 202 }
+    wait(1m)
+    expect scenes.readdress(1, "bo").status() == 200
+    wait(20s)
+    expect since.outgoing_calls("MAIL").is_empty()
+
+    expect sign_in("bo").get("/me").status() == 200
+    wait(20s)
+    expect since.outgoing_calls("MAIL").size == 1
+  })
+}
+
+test "someone who asked before they were enrolled still gets five codes, and no more" {
+  in_june_2030(() => {
+    since = checkpoint()
+    early = List.filled_by(5, _ => ask_for_code("cy"))
+    wait(1m)
+    expect scenes.enroll("cy", "2030-01-15", "2031-01-14").status() == 201
+    expect since.outgoing_calls("MAIL").is_empty()
+
+    later = List.filled_by(20, _ => ask_for_code("cy"))
+    expect (early + later).all(reply => reply.status() == 202 and reply.body == early[0].body)
+    wait(1m)
+    mails = since.outgoing_calls("MAIL cy@example.com")
+    expect mails.size == 5 and since.outgoing_calls("MAIL").size == 5
+    expect send_code("cy", code_in(last_as_reply(mails[..1]))).status() == 201
   })
 }
