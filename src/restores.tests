@@ -1,18 +1,11 @@
 // Restarts, and restores from a backup.
 import random
-import sql
-import server/db
 import server/scenarios { TestClient, kill, move_clock, start }
-import server/test_db
-import ./scenes { freeze, in_june_2030, send_code, sign_in, staff, with_server, with_token }
+import ./scenes {
+  freeze, in_june_2030, run_sql, send_code, sign_in, staff, with_server, with_token,
+}
 
 with scenarios
-
-fn run_sql(statement: Sql) {
-  with db.Pool = db.new_pool(), db.Db = test_db.of_scene() {
-    _ = db.execute(db.unchecked(statement))
-  }
-}
 
 // Copies every table, including the library's and any that's added later.
 fn back_up() {

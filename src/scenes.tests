@@ -1,6 +1,7 @@
 // Helpers for the tests that run the real server beside an empty database, on a simulated network
 // and clock. Each scene begins on 2027-03-01, just after 09:00 UTC.
 import json
+import sql
 import time
 import server/db { Schema }
 import server/scenarios {
@@ -31,6 +32,12 @@ pub fn in_june_2030(scene: fn()) {
     go_to("2030-06-01")
     scene()
   })
+}
+
+pub fn run_sql(statement: Sql) {
+  with db.Pool = db.new_pool(), db.Db = test_db.of_scene() {
+    _ = db.execute(db.unchecked(statement))
+  }
 }
 
 pub fn is_refused(reply: Reply, code: Str) -> Bool {

@@ -1,10 +1,12 @@
+import json
+import random
 import tasks
 import server/scenarios {
-  anonymous, becomes_true, checkpoint, last_as_reply, move_clock, set_peer, wait,
+  anonymous, becomes_true, checkpoint, last_as_reply, start, move_clock, set_peer, wait,
 }
 import ./scenes {
-  ask_for_code, code_in, in_june_2030, join, mailed_code, send_code, sign_in, staff, with_server,
-  with_token,
+  ask_for_code, code_in, in_june_2030, join, mailed_code, run_sql, send_code, sign_in, staff,
+  with_server, with_token,
 }
 
 with scenarios
@@ -121,5 +123,140 @@ test "someone who asked before they were enrolled still gets five codes, and no 
     mails = since.outgoing_calls("MAIL cy@example.com")
     expect mails.size == 5 and since.outgoing_calls("MAIL").size == 5
     expect send_code("cy", code_in(last_as_reply(mails[..1]))).status() == 201
+  })
+}
+
+// No run of the server lasts the 12 minutes in which an address earns another code.
+test "an address is mailed for the first five requests made while it's a member's, and no other" {
+  set_time_limit(5m)
+  with_server(() => {
+    var rng = random.new(each(0..3))
+    names = ["ann", "bo", "cy", "di"]
+    var members = List<Int>()  // where each one's address is in `names`
+    var owed = [0; 4], allowance = [5; 4]
+    since = checkpoint()
+
+    for _ in 0..60 {
+      at = rng.below(names.size)
+      match rng.below(10) {
+        0 => {
+          start([])
+          allowance = [5; 4]
+        }
+        1..=3 if not members.has(at) => if members.size < 2 {
+          expect scenes.enroll(names[at]).status() == 201
+          members.push(at)
+        } else {
+          who = rng.below(2)
+          expect scenes.readdress(who + 1, names[at]).status() == 200
+          members[who] = at
+        }
+        else => {
+          times = 1 + rng.below(4)
+          for _ in 0..times { expect ask_for_code(names[at]).status() == 202 }
+
+          // A stranger's requests aren't waited for, so the next step may overtake them.
+          if members.has(at) {
+            owed[at] += min(times, allowance[at])
+            allowance[at] -= min(times, allowance[at])
+            wait(3s)
+          }
+        }
+      }
+
+      for each_at, name in names {
+        expect since.outgoing_calls("MAIL {name}@example.com").size == owed[each_at]
+      }
+    }
+
+    wait(20s)
+    expect since.outgoing_calls("MAIL").size == owed.sum()
+  })
+}
+
+test "after their first five codes, a member gets one every 12 minutes" {
+  set_time_limit(120s)
+  with_server(() => {
+    _ = scenes.enroll("ann")
+    since = checkpoint()
+    for expected in [5, 5, 6, 6, 7] {
+      for name in ["ann", "ANN"] {
+        for _ in 0..4 { expect ask_for_code(name).status() == 202 }
+      }
+
+      wait(6m + 10s)
+      expect since.outgoing_calls("MAIL").size == expected
+    }
+  })
+}
+
+// Returns all that the caller learns, which includes how long it took.
+fn outcome_of_asking(email: Str) -> Text {
+  asked_at = Clock.now()
+  reply = anonymous().post("/codes", json.object().put("email", email).finish())
+  "{reply.status()} {reply.body} in {(Clock.now() - asked_at).ms() / 100} trips"
+}
+
+// Each trip to the database takes 100 ms, and nothing else takes any time.
+test "a member's and a stranger's requests take as long, and fail alike" {
+  set_time_limit(120s)
+  with_server(() => {
+    // The longest address has 254 bytes.
+    longest = "{"c".repeat(63)}@{"y".repeat(63)}.{"y".repeat(63)}.{"y".repeat(53)}.example"
+    ending = each("@example.com", "+o'k@a.b.example", longest[..])
+    (member, stranger) = ("m{ending}", "s{ending}")
+    enrolled = staff().post("/members", scenes.new_member("m").replace("m@example.com", member))
+    expect enrolled.status() == 201
+
+    set_peer("sql", each(:slow(100ms), :down))
+
+    // A connection takes an extra trip the first time that it's sent a statement.
+    for other in 0..16 { _ = outcome_of_asking("other{other}@example.com") }
+
+    for _ in 0..7 {
+      expect outcome_of_asking(member) == outcome_of_asking(stranger)
+    }
+  })
+}
+
+test "a request that couldn't be saved doesn't count toward a member's five" {
+  with_server(() => {
+    _ = scenes.enroll("ann")
+    since = checkpoint()
+
+    // The database can be read, but refuses to queue a code.
+    run_sql("alter table st_call add constraint is_full check (false) not valid")
+    for _ in 0..7 {
+      (member, stranger) = (ask_for_code("ann"), ask_for_code("eve"))
+      expect member.status() != 202 and member.status() == stranger.status()
+      expect member.body == stranger.body
+    }
+
+    run_sql("alter table st_call drop constraint is_full")
+    for _ in 0..7 { expect ask_for_code("ann").status() == 202 }
+    wait(20s)
+    expect since.outgoing_calls("MAIL").size == 5
+  })
+}
+
+test "an IP address has 600 requests and one more every 6 s, then is refused without the database" {
+  set_time_limit(120s)
+  with_server(() => {
+    _ = scenes.enroll("ann")
+    names = ["ann", "eve"]
+    began_at = Clock.now()
+    var accepted = 0
+    while accepted < 700 and ask_for_code(names[accepted % 2]).status() == 202 { accepted += 1 }
+    expect accepted == 600 + (Clock.now() - began_at).seconds() / 6
+
+    set_peer("sql", :down)
+    for name in names {
+      refused = ask_for_code(name)
+      expect refused.status() == 429 and refused.text_at("code") == "too_many"
+    }
+
+    set_peer("sql", :ok)
+    wait(6s)
+    expect names.map(name => ask_for_code(name).status()) == [202, 429]
   })
 }
