@@ -22,6 +22,8 @@ None.
    nothing about any other member.
 10. No two members ever have the same address.
 11. Once my token has ended, neither a restart nor a restore that's marked as a copy brings it back.
+12. However often anyone asks, each server mails me about five codes an hour at most, and no reply
+    tells them whether I'm a member.
 
 ## Other rules
 ### Terms and bills
@@ -86,10 +88,12 @@ None.
   gym's midnight, and gets 503. Sent again, it goes by the new date. Only one whose commit is under
   way can land after midnight.
 - An address is ASCII, and has a dot in its domain. Its case is ignored.
-- A code lasts an hour, and using it ends the address's other codes. Each server mails an address
-  about five an hour at most. Asking for one gets the same reply whether or not the address is a
-  member's.
-- One IP address may ask for about 600 codes an hour, and try as many. After that it gets 429.
+- A code lasts an hour, and using it ends the address's other codes.
+- A member can be mailed five codes at once, and then one every 12 minutes. A request past that, or
+  for an address that's no member's, gets 202 like any other. It doesn't count toward the address's
+  five, and isn't mailed later.
+- One IP address may ask for about 600 codes an hour, whether or not they're mailed, and try as many.
+  After that it gets 429.
 - A retry with an idempotency key gets the first reply, even if that freeze has since been canceled,
   that renewal taken back, or that name or address corrected.
 - There's no limit on how often a member may book and cancel.

@@ -169,7 +169,8 @@ only tested.
 | Codes, tokens, and who may call each route | Examples, and each route as each kind of caller |
 | That a new address shuts out whoever has the old one | Their token, their codes, mail that's waiting, and a sign-in or a booking that's under way |
 | That an ended token or code stays ended | Every one that was given out is tried again, through random sign-ins, corrections, restarts, backups and restores (src/restores.tests) |
-| That no reply gives away another's freeze, or who is a member | One scene with the secret and one without, but see NOTES.md on ids. How long a reply takes isn't compared |
+| That no reply gives away another's freeze, or who is a member | One scene with the secret and one without, but see NOTES.md on ids. Requests for a code are also compared while the database is slow or failing. How long any other reply takes isn't compared |
+| The limits on codes | Each address's mail is counted through random requests, enrollments, corrections and restarts. Examples of earning more codes, and of the limit on an IP address |
 | Races | Simulated between requests, cancellations, renewals, corrections and codes. test/two_servers.py races two built servers for a code, for the limit, for an address and for renewals |
 | Crashes and retries | Simulated for a request, a correction, a renewal and its taking back, but not for a cancellation or an enrollment |
 | The largest membership that can be made in a day | slow/most_freezes.sh, which the gate doesn't run |

@@ -4,7 +4,6 @@
 import codec
 import error
 import keys
-import smtp
 import sql { Row }
 import server/auth { Owner }
 import server/db { Tx }
@@ -113,8 +112,8 @@ Sessions is tables.OfMember {
 
 data Enrolled is Row { id: Int }
 
-pub fn is_enrolled(address: smtp.Address) -> Bool {
-  Members.whole().any_owner_lookup<Enrolled>("email", address.as_str()) is not none
+pub fn is_enrolled(address: Str) -> Bool {
+  Members.whole().any_owner_lookup<Enrolled>("email", address) is not none
 }
 
 pub fn member_by_confirmed_email(edit tx: Tx, email: Email) -> Owner? {

@@ -1,5 +1,6 @@
 // A member shows that an address is theirs by sending back a code that was mailed to it, and gets
 // a token in return.
+import codec
 import error
 import json { Json }
 import smtp
@@ -30,21 +31,49 @@ pub fn add_routes(edit router: http.Router<Text>) {
 data CodeRequest is Json { email: Email }
 data Queued is Json {}
 
-// The reply is the same for any address, so it doesn't tell a stranger who is a member.
-// `email_codes.request` has its own rate limits.
+// These take the place of `email_codes.request`'s limits, which count every request for an address.
+const requests_by_ip = rate.Rate { name: "code_requests", n: 600, per: 1h, burst: 600 }
+const codes_by_address = rate.Rate { name: "mailed_codes", n: 5, per: 1h, burst: 5 }
+const no_limit = 0x7fff_ffff
+
+// Any address gets the same reply, after the same calls to the database, so a stranger can't tell
+// who is a member. A request that's to mail nothing queues a code for an address that's nobody's.
 fn request_code(
   _: Anyone<http.NoLimit>,
   request: http.Request,
   wanted: CodeRequest,
 ) -> Accepted<Queued> {
-  email_codes.request(request, "{wanted.email}", codes)
+  rate.enforce(requests_by_ip, "{request.source()}")
+
+  email = "{wanted.email}"
+  if access.is_enrolled(email) and rate.try_charge(codes_by_address, email, 1) is some(receipt) {
+    queue_code(request, email) catch e {
+      rate.refund(codes_by_address, receipt)
+      fail e
+    }
+
+    rate.commit(receipt)
+  } else {
+    queue_code(request, "{codec.hex(Random.bytes(16))}@nobody.invalid")
+  }
+
   Accepted(Queued {})
+}
+
+fn queue_code(request: http.Request, email: Str) {
+  email_codes.request(
+    request,
+    email,
+    codes,
+    max_hourly_per_ip: no_limit,
+    max_hourly_per_email: no_limit,
+  )
 }
 
 // Runs until the server stops.
 pub fn mail_codes(relay: mail.Relay, sender: smtp.Address) {
   email_codes.send_codes(codes, (address, code) => {
-    if access.is_enrolled(address) {
+    if access.is_enrolled(address.as_str()) {
       jobs.require_sent(mail.try_send_smtp(relay, "", code_mail(sender, address, code)))
     }
   })
