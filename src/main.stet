@@ -3,6 +3,7 @@
 
 import cores
 import keys
+import logging
 import settings
 import smtp
 import system
@@ -39,6 +40,13 @@ claim before Membership.request(_, _, day) inside db.change { last Day.today ret
 claim before Membership.cancel(_, _, day) inside db.change { last Day.today returned day }
 claim before Membership.renew(_, _, _, day) inside db.change { last Day.today returned day }
 claim before Membership.take_back(_, _, day) inside db.change { last Day.today returned day }
+
+// The routes are only given a time zone that was set, unless the log has had a warning.
+claim before settings.give<Zone>(given) {
+  logging.warn called or any settings.parsed<Zone>(name, _, _) returned some(chosen) {
+    name == "TIME_ZONE" and identical(given, chosen)
+  }
+}
 
 fn add_routes(edit router: http.Router<Text>) {
   members.add_routes(edit router)
