@@ -14,7 +14,7 @@ Build it with `stet build`, which writes tmp/main, or for production with `stet 
 | `STAFF_TOKEN` | The staff's bearer token, of at least 16 bytes |
 | `SMTP`, `MAIL_FROM` | The mail relay as HOST:PORT, and the sender's address. `SMTP=log` prints mail instead |
 | `SMTP_LOGIN` | user:password@HOST, if the relay needs a login |
-| `TIME_ZONE` | The gym's, such as Europe/Berlin. The default is UTC |
+| `TIME_ZONE` | The gym's, such as Europe/Berlin. If it's missing or empty, the server goes by UTC's date, and logs a warning as it starts |
 | `HOST`, `PORT`, `HOSTS` | Where it listens (127.0.0.1:8080), and the names that it answers to |
 | `STET_BEHIND_PROXY` | Set it to `https` behind a proxy that ends TLS. Otherwise all callers share one limit on codes, and a stranger can stop everyone from signing in |
 
@@ -123,6 +123,8 @@ src/memberships.stet, src/renewals.stet, src/report.stet and src/main.stet):
   accepted it. If they refuse it, the reply has their reason, and for a booking their offer.
 - Those four changes go by the date that was read in their own transaction. Each checks that it's
   still that date once its rows are written.
+- They're given the time zone that `TIME_ZONE` names, or else a warning has been logged. What the
+  warning says, and that there's just one, are only tested.
 - A booking's reply has the dates that were sent, and the term's end and billing dates that came back
   from saving. A renewal's reply shows the membership that came back from saving.
 - A correction asks to save the fields that were sent, and any other as it was, for the member in its

@@ -63,6 +63,11 @@ fn mail_relay() -> mail.Relay {
   if settings.has("SMTP_LOGIN") { relay.with_login_from_env("SMTP_LOGIN") } else { relay }
 }
 
+fn utc_with_warning() -> Zone {
+  logging.warn("TIME_ZONE isn't set, so the server is going by UTC's date")
+  Zone.new_utc()
+}
+
 // HOSTS lists the names that the server answers to, and DATABASE_URL names the database.
 pub fn main() {
   system.private_file_modes()  // so that this machine's other users can't read what it saves
@@ -77,7 +82,7 @@ pub fn main() {
     else fail config.invalid("MAIL_FROM", "it isn't set")
   relay = mail_relay()
   gym_zone = settings.parsed("TIME_ZONE", tzdata.load, "a time zone, such as Europe/Berlin")
-    else Zone.new_utc()
+    else utc_with_warning()
 
   http_config = http.Config { max_body: 65_536, staff_role: Int(Role.staff) }
 
