@@ -1,5 +1,6 @@
-import server/scenarios { anonymous }
-import ./scenes { new_member, staff, with_server, with_token }
+import json
+import server/scenarios { Reply, anonymous }
+import ./scenes { in_june_2030, new_member, staff, with_server, with_token }
 
 with scenarios
 
@@ -97,5 +98,60 @@ test "a malformed month or address is refused" {
       refused = staff().get("/members?email={email}")
       expect refused.status() == 400 and refused.text_at("field") == "email"
     }
+  })
+}
+
+// ## Names
+
+fn enroll_named(name: Str, mailbox: Str) -> Reply {
+  body = json.object()
+    .put("name", name)
+    .put("email", "{mailbox}@example.com")
+    .put("starts_on", "2030-01-15")
+    .put("ends_on", "2031-01-14")
+  staff().post("/members", body.finish())
+}
+
+fn rename(member_id: Int, name: Str) -> Reply {
+  scenes.correct(member_id, json.object().put("name", name).finish())
+}
+
+test "a blank name is refused as an empty one is, and any other is kept as it was sent" {
+  in_june_2030(() => {
+    _ = enroll_named("Ann Lee", "ann")
+    ann = scenes.sign_in("ann")
+    before = ann.get("/me").body
+    empty = rename(1, "")
+    for blank in [" ", "   ", "\t", "\n", "\u{a0}", "\u{3000}"] {
+      for refused in [enroll_named(blank, "bo"), rename(1, blank)] {
+        expect refused.status() == 400 and refused.body == empty.body
+      }
+    }
+
+    expect scenes.correct(1, `{"name": " ", "email": "park@example.com"}`).status() == 400
+    expect ann.get("/me").body == before and listed("") == ["Ann Lee"]
+
+    for (name, mailbox) in [(" Di ", "di"), ("李", "li")] {
+      enrolled = enroll_named(name, mailbox)
+      expect enrolled.status() == 201 and enrolled.text_at("name") == name
+    }
+  })
+}
+
+test "a member whose stored name is blank is listed, signs in and is corrected" {
+  in_june_2030(() => {
+    _ = enroll_named("Ed", "ed")
+    scenes.run_sql("update member set name = ' '")
+    expect listed("") == [" "]
+    ed = scenes.sign_in("ed")
+    expect ed.get("/me").text_at("name") == " "
+    expect scenes.freeze(ed, "2030-07-01", "2030-07-10").status() == 201
+    expect staff().get("/freezes").text_at("items.0.name") == " "
+    expect staff().get("/freezes.csv?month=2030-07").contains("ed@example.com")
+
+    readdressed = scenes.readdress(1, "ed2")
+    expect readdressed.status() == 200 and readdressed.text_at("name") == " "
+    renamed = rename(1, "Ed Moss")
+    expect renamed.status() == 200 and renamed.text_at("name") == "Ed Moss"
   })
 }
