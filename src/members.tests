@@ -1,4 +1,5 @@
 import json
+import random
 import server/scenarios { Reply, anonymous }
 import ./scenes { in_june_2030, new_member, staff, with_server, with_token }
 
@@ -122,6 +123,7 @@ test "a blank name is refused as an empty one is, and any other is kept as it wa
     ann = scenes.sign_in("ann")
     before = ann.get("/me").body
     empty = rename(1, "")
+    expect empty.text_at("error") == "name: must have 1 to 200 characters"
     for blank in [" ", "   ", "\t", "\n", "\u{a0}", "\u{3000}"] {
       for refused in [enroll_named(blank, "bo"), rename(1, blank)] {
         expect refused.status() == 400 and refused.body == empty.body
@@ -153,5 +155,45 @@ test "a member whose stored name is blank is listed, signs in and is corrected" 
     expect readdressed.status() == 200 and readdressed.text_at("name") == " "
     renamed = rename(1, "Ed Moss")
     expect renamed.status() == 200 and renamed.text_at("name") == "Ed Moss"
+  })
+}
+
+// The 25 characters that have Unicode's White_Space property.
+const white_space = (
+  "\t\n\u{b}\u{c}\r \u{85}\u{a0}\u{1680}\u{2000}\u{2001}\u{2002}\u{2003}\u{2004}"
+    + "\u{2005}\u{2006}\u{2007}\u{2008}\u{2009}\u{200a}\u{2028}\u{2029}\u{202f}\u{205f}\u{3000}"
+).char_list()
+
+// Most of these can't be seen either, and some libraries take them for white space.
+const others = "A李\u{8}\u{1c}\u{1f}\u{ad}\u{180e}\u{200b}\u{2060}\u{3164}\u{feff}".char_list()
+
+test "a name is saved, just as it was sent, exactly when it has more than white space" {
+  set_time_limit(120s)
+  in_june_2030(() => {
+    var rng = random.new(0)
+    var names = (white_space + others).map(char => "{char}")
+    for _ in 0..60 {
+      chars = List.filled_by(2 + rng.below(4), _ => {
+        rng.choice(if rng.below(5) == 0 { others[..] } else { white_space[..] })
+          else panic("none is empty")
+      })
+
+      names.push(chars.map(char => "{char}").join(""))
+    }
+
+    _ = enroll_named("Ann", "ann")
+    var stored: List<Text> = ["Ann"]
+    for at, name in names {
+      statuses = (enroll_named(name, "m{at}").status(), rename(1, name).status())
+      if name.chars.all(char => white_space.has(char)) {
+        expect statuses == (400, 400)
+      } else {
+        expect statuses == (201, 200)
+        stored[0] = name
+        stored.push(name)
+      }
+
+      expect listed("") == stored
+    }
   })
 }
