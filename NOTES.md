@@ -24,6 +24,7 @@ None.
 11. Once my token has ended, neither a restart nor a restore that's marked as a copy brings it back.
 12. However often anyone asks, each server mails me about five codes an hour at most, and no reply
     tells them whether I'm a member.
+13. Nobody is given a blank name.
 
 ## Other rules
 ### Terms and bills
@@ -87,6 +88,9 @@ None.
 - A booking, a cancellation, a renewal or its taking back is undone if it's still being saved at the
   gym's midnight, and gets 503. Sent again, it goes by the new date. Only one whose commit is under
   way can land after midnight.
+- A name has up to 200 characters, and is kept exactly as it was sent. It's blank if it has nothing
+  but what Unicode calls white space, which a zero-width space isn't. A member whose stored name is
+  blank keeps it until it's corrected, and can do all that any other can.
 - An address is ASCII, and has a dot in its domain. Its case is ignored.
 - A code lasts an hour, and using it ends the address's other codes.
 - A member can be mailed five codes at once, and then one every 12 minutes. A request past that, or

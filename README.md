@@ -165,6 +165,7 @@ only tested.
 |-|-|
 | Saved rows, replies, lists and sheets | Compared with a day-by-day model, through requests, cancellations, renewals, corrections, lapses, restarts and passing days (src/whole_gym.tests) |
 | Finding members by month or address | Examples, at a month's first and last days, and over two pages |
+| That nobody is given a blank name | Each white space character, some that only look like one, and random mixes, in enrollments and corrections. Also a member whose stored name is blank |
 | Members who were stored before there were renewals | Renewed after the migration has run on their rows |
 | Which freezes a sheet has | Also at a year's end, in February, after they've started, and over many batches |
 | The date at the gym | Around midnight in three time zones, for requests, cancellations and the upcoming list. Also with midnight falling at each step of a slow booking, cancellation, renewal or taking back |

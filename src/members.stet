@@ -3,6 +3,7 @@ import error
 import json { Json }
 import sql { Row }
 import time { Date }
+import unicode
 import server/auth { Owner }
 import server/db { Page, Tx }
 import server/http { Created, Staff }
@@ -27,7 +28,10 @@ const max_term_years = 10
 // This leaves freezes plenty of room before the calendar ends, in 9999.
 type TermDate = Date where 1900 <= it.year <= 2999, "must be in the years 1900 to 2999"
 
-pub type Name = Text where 1 <= it.char_count() <= 200
+// `is_blank` would also refuse zero-width characters, which Unicode doesn't count as white space.
+// A stored name may be blank, so rows are read as plain Text.
+pub type Name = Text
+  where it.char_count() <= 200 and not unicode.trim(it).is_empty(), "must have 1 to 200 characters"
 
 // A term includes both of its dates.
 data NewMember is Json { name: Name, email: Email, starts_on: TermDate, ends_on: TermDate }
