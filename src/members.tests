@@ -32,6 +32,40 @@ test "a term lasts from one day to ten years" {
   })
 }
 
+test "ten years from a leap day end before a 121st bill" {
+  in_june_2030(() => {
+    refused = scenes.enroll("ann", "2028-02-29", "2038-02-28")
+    expect refused.status() == 400 and refused.text_at("code") == "bad_term"
+    expect listed("").is_empty()
+
+    for (name, starts_on, ends_on, bills, last_bill) in [
+      ("ann", "2028-02-29", "2038-02-27", 120, "2038-01-29"),
+      ("bo", "2028-03-01", "2038-02-28", 120, "2038-02-01"),
+      ("cy", "2028-02-29", "2029-02-28", 13, "2029-02-28"),
+    ] {
+      enrolled = scenes.enroll(name, starts_on, ends_on)
+      expect enrolled.status() == 201 and enrolled.int_at("billing_dates.size") == bills
+      expect enrolled.text_at("billing_dates.{bills - 1}") == last_bill
+    }
+  })
+}
+
+test "a member who was stored with 121 bills keeps them, and books a freeze" {
+  in_june_2030(() => {
+    flo = scenes.join("flo", "2028-02-29", "2038-02-27")
+    scenes.run_sql("update member set original_ends_on = '2038-02-28', ends_on = '2038-02-28'")
+    scenes.run_sql("""
+      insert into bill (member_id, number, original_on, due_on)
+      values (1, 121, '2038-02-28', '2038-02-28')
+      """)
+
+    booked = scenes.freeze(flo, "2030-07-01", "2030-07-10")
+    expect booked.status() == 201 and booked.text_at("term_ends_on") == "2038-03-10"
+    expect booked.int_at("billing_dates.size") == 121
+    expect booked.text_at("billing_dates.120") == "2038-03-10"
+  })
+}
+
 test "staff find a member, with their term and billing dates" {
   with_server(() => {
     enrolled = scenes.enroll("ann", "2027-01-31", "2027-04-29")
