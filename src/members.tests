@@ -50,6 +50,25 @@ test "ten years from a leap day end before a 121st bill" {
   })
 }
 
+test "the longest first term has 120 bills, from any day near the end of a month" {
+  set_time_limit(120s)
+  with_server(() => {
+    // Leap years and others, at either end of the term. 2100 isn't one.
+    for year in [2026, 2027, 2028, 2090] {
+      for at in 0..70 {
+        first = Date { year, month: 1, day: 25 }.plus_days(at) else panic("it's in the calendar")
+        if 1 < first.day < 28 { continue }
+
+        day = if first.month == 2 { min(first.day, 28) } else { first.day }
+        next_bill = Date { year: year + 10, month: first.month, day }
+        last = next_bill.plus_days(-1) else panic("it's in the calendar")
+        expect scenes.enroll("m{first}", "{first}", "{next_bill}").text_at("code") == "bad_term"
+        expect scenes.enroll("m{first}", "{first}", "{last}").int_at("billing_dates.size") == 120
+      }
+    }
+  })
+}
+
 test "a member who was stored with 121 bills keeps them, and books a freeze" {
   in_june_2030(() => {
     flo = scenes.join("flo", "2028-02-29", "2038-02-27")

@@ -34,6 +34,7 @@ const unloaded = Membership {
 // Saves the membership of a member whose own row has just been added.
 pub fn create(edit tx: Tx, member: Owner, new: Membership) {
   proved require is_sound(new)
+  proved require new.bills.size <= 120
 
   _ = db_group.update(edit tx, key(member), unloaded, list_tables, Membership.is_valid, stored => {
     claim identical(stored, new)
