@@ -24,12 +24,13 @@ None.
 11. Once my token has ended, neither a restart nor a restore that's marked as a copy brings it back.
 12. However often anyone asks, each server mails me about five codes an hour at most, and no reply
     tells them whether I'm a member.
-13. Nobody is given a blank name.
+13. Nobody is enrolled with more than 120 billing dates, or given a blank name.
 
 ## Other rules
 ### Terms and bills
-- Staff enroll each member with a first term. It lasts at most ten years, and has both dates in the
-  years 1900 to 2999.
+- Staff enroll each member with a first term. It has both dates in the years 1900 to 2999, and at
+  most 120 billing dates, or it gets 400. So ten years from 2028-02-29 end on 2038-02-27. A member who
+  is stored with 121 keeps them.
 - A term includes its first and last days.
 - A term can't be corrected or ended, nor can a renewal that has started.
 - A member is billed on the term's first day, and then on that day of each month, or on the last day

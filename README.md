@@ -117,6 +117,8 @@ They decide as follows. A refusal gives the first condition that fails, in the o
 
 The routes keep these (src/corrections.stet, src/freezes.stet, src/members.stet,
 src/memberships.stet, src/renewals.stet, src/report.stet and src/main.stet):
+- Nobody is enrolled with more than 120 billing dates, since each enrollment's are counted before
+  they're saved. That a longer term gets `bad_term`, and a shorter one is accepted, is only tested.
 - A booking goes to the caller's own membership, and a renewal to the member in its path. The rules
   are given the dates, months or id that were sent.
 - A booking, a cancellation, a renewal or its taking back is only reported as done if the rules

@@ -128,8 +128,9 @@ fn enroll(staff: Staff<Text>, edit tx: Tx, new: NewMember) -> Created<MemberView
   claim if succeeds { memberships.create returned _ }
 
   error.check(new.starts_on <= new.ends_on, "the term ends before it starts", code: "bad_term")
+  membership = Membership(new.starts_on, new.ends_on)
   error.check(
-    new.starts_on.months_until(new.ends_on) < max_term_years * 12,
+    membership.bills.size <= max_term_years * 12,
     "a term lasts at most {max_term_years} years",
     code: "bad_term",
   )
@@ -142,7 +143,7 @@ fn enroll(staff: Staff<Text>, edit tx: Tx, new: NewMember) -> Created<MemberView
     else fail email_taken()
 
   member = access.member_for_staff(staff, profile.id)
-  memberships.create(edit tx, member, Membership(new.starts_on, new.ends_on))
+  memberships.create(edit tx, member, membership)
   Created(view(edit tx, member))
 }
 
