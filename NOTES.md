@@ -100,7 +100,9 @@ None.
 - One IP address may ask for about 600 codes an hour, whether or not they're mailed, and try as many.
   After that it gets 429.
 - A retry with an idempotency key gets the first reply, even if that freeze has since been canceled,
-  that renewal taken back, or that name or address corrected.
+  that renewal taken back, or that name or address corrected. But a request that was refused runs
+  again when it's retried, and may then succeed.
+- An idempotency key is only sure to last a day. After that, a retry may be carried out again.
 - There's no limit on how often a member may book and cancel.
 - Members, freezes and renewals are numbered in order, so a member's own ids tell them about how many
   of each the gym has had. They don't tell whose, or for which days.

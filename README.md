@@ -11,7 +11,7 @@ Build it with `stet build`, which writes tmp/main, or for production with `stet 
 | Setting | |
 |-|-|
 | `DATABASE_URL` | A database on Postgres 14 or later. The server creates its tables |
-| `STAFF_TOKEN` | The staff's bearer token, of at least 16 bytes |
+| `STAFF_TOKEN` | The staff's bearer token, of at least 16 bytes. It's compared exactly, so it must not begin or end with a space or a line break |
 | `SMTP`, `MAIL_FROM` | The mail relay as HOST:PORT, and the sender's address. `SMTP=log` prints mail instead |
 | `SMTP_LOGIN` | user:password@HOST, if the relay needs a login |
 | `TIME_ZONE` | The gym's, such as Europe/Berlin. If it's missing or empty, the server goes by UTC's date, and logs a warning as it starts |
@@ -70,7 +70,7 @@ tokens. A restore also undoes corrections, so repeat any new addresses before yo
 
 A list has up to 100 `items`. For more, pass its `next` as `?after=`. To retry an enrollment, a
 correction, a freeze, a cancellation, a renewal or its taking back safely, send an `Idempotency-Key`
-header.
+header, and retry within a day.
 
 A refused freeze gets 409, with the `code` `too_soon`, `outside_term`, `overlaps` or `over_limit`.
 `longest_that_fits` is null if no freeze can start on that day.
