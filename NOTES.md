@@ -29,8 +29,8 @@ None.
 ## Other rules
 ### Terms and bills
 - Staff enroll each member with a first term. It has both dates in the years 1900 to 2999, and at
-  most 120 billing dates, or it gets 400. So ten years from 2028-02-29 end on 2038-02-27. A member who
-  is stored with 121 keeps them.
+  most 120 billing dates, or it gets 400. So ten years from 2028-02-29 end on 2038-02-27. A member
+  who is stored with 121 keeps them.
 - A term includes its first and last days.
 - A term can't be corrected or ended, nor can a renewal that has started.
 - A member is billed on the term's first day, and then on that day of each month, or on the last day

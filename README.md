@@ -125,8 +125,8 @@ src/memberships.stet, src/renewals.stet, src/report.stet and src/main.stet):
   accepted it. If they refuse it, the reply has their reason, and for a booking their offer.
 - Those four changes go by the date that was read in their own transaction. Each checks that it's
   still that date once its rows are written.
-- They're given the time zone that `TIME_ZONE` names, or else a warning has been logged. What the
-  warning says, and that there's just one, are only tested.
+- The routes are given the time zone that was read from `TIME_ZONE`, or else a warning has been
+  logged. What the warning says, and that there's just one, are only tested.
 - A booking's reply has the dates that were sent, and the term's end and billing dates that came back
   from saving. A renewal's reply shows the membership that came back from saving.
 - A correction asks to save the fields that were sent, and any other as it was, for the member in its

@@ -73,6 +73,7 @@ fn queue_code(request: http.Request, email: Str) {
 // Runs until the server stops.
 pub fn mail_codes(relay: mail.Relay, sender: smtp.Address) {
   email_codes.send_codes(codes, (address, code) => {
+    // The address may be a made-up one, or have been corrected since the code was asked for.
     if access.is_enrolled(address.as_str()) {
       jobs.require_sent(mail.try_send_smtp(relay, "", code_mail(sender, address, code)))
     }

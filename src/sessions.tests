@@ -197,7 +197,7 @@ fn outcome_of_asking(email: Str) -> Text {
   "{reply.status()} {reply.body} in {(Clock.now() - asked_at).ms() / 100} trips"
 }
 
-// Each trip to the database takes 100 ms, and nothing else takes any time.
+// Each trip to the database takes 100 ms, and the rest of a request takes far less.
 test "a member's and a stranger's requests take as long, and fail alike" {
   set_time_limit(120s)
   with_server(() => {
