@@ -174,6 +174,18 @@ test "an address is mailed for the first five requests made while it's a member'
   })
 }
 
+test "requests that come at the same moment share a member's five codes" {
+  set_time_limit(120s)
+  with_server(() => {
+    _ = scenes.enroll("ann")
+    since = checkpoint()
+    replies = simulate(only: [], () => tasks.map_index(8, _ => ask_for_code("ann")))
+    expect replies.all(reply => reply.status() == 202)
+    wait(10s)
+    expect since.outgoing_calls("MAIL").size == 5
+  })
+}
+
 test "after their first five codes, a member gets one every 12 minutes" {
   set_time_limit(120s)
   with_server(() => {
